@@ -71,7 +71,7 @@ pub data Parts<T> {
   time: T,
 }
 
-pub fn parts_from<T>(make: fn(Part) -> T) -> Parts<T> {
+pub fn parts_from<T, E>(make: fn(Part) -> T fails E) -> Parts<T> fails E {
   Parts {
     flour: make(:flour),
     sweet: make(:sweet),
