@@ -48,6 +48,9 @@ pub fn Cook.children(self) -> List<Cook> { Cook.all.filter(other => other.parent
 
 // Whether this cook is `elder`, or is descended from them.
 pub fn Cook.comes_from(self, elder: Cook) -> Bool {
+  claim if result { self == elder or elder.year < @year }
+  decreases @generation
+
   if self == elder { return true }
   parent = @parent else return false
   parent.comes_from(elder)

@@ -1,6 +1,83 @@
+import random
+import ./card { choices }
+import ./cooks { Cook }
+import ./family { Decision, Family }
 import ./recipe { Recipe, Way, first_recipe, parts_from }
+import ./turn { writings }
 
 // The first recipe, with these ways in place of its own. Any recipe can be made like this.
 pub fn recipe_with(ways: [Way]) -> Recipe {
   parts_from(part => ways.last_where(way => way.part == part) else first_recipe.get(part))
+}
+
+// A whole game, in which each choice is made at random from those on offer.
+pub fn random_game(seed: u64) -> List<Decision> {
+  var rng = random.new(seed), family = Family(), decisions = List<Decision>()
+  for cook in Cook.all {
+    knew = family.knowledge_of(cook) else continue
+    made = parts_from(part => {
+      offered = choices(cook, knew, part)
+      offered[rng.below(offered.size)]
+    })
+
+    possible = writings(made)
+    recipe = parts_from(part => made.get(part).step.way)
+    decision = Decision { cook, recipe, writing: possible[rng.below(possible.size)] }
+    family.add(decision)
+    decisions.push(decision)
+  }
+
+  decisions
+}
+
+// A game that has a bit of everything, and whose results the tests work out by hand.
+// Sigga's moss is never written down, and lasts by memory as far as Kristin. Einar's carrots reach
+// the card. Nobody on his side writes over the hot ground, so Hana can bury her loaf.
+pub fn sample_game() -> List<Decision> {
+  [
+    Decision { cook: :sigga, recipe: recipe_with([:moss]), writing: :reason(:flour) },
+    Decision { cook: :helga, recipe: recipe_with([:moss, :low_oven]), writing: :change(:heat) },
+    Decision { cook: :einar, recipe: recipe_with([:carrot, :steamer]), writing: :change(:sweet) },
+    Decision {
+      cook: :carol,
+      recipe: recipe_with([:moss, :low_oven, :all_day]),
+      writing: :change(:time),
+    },
+    Decision {
+      cook: :peter,
+      recipe: recipe_with([:carrot, :raisins, :hot_oven]),
+      writing: :reason(:extra),
+    },
+    Decision {
+      cook: :david,
+      recipe: recipe_with([:low_oven, :all_day, :coffee_can]),
+      writing: :change(:vessel),
+    },
+    Decision {
+      cook: :kristin,
+      recipe: recipe_with([:moss, :low_oven, :all_day, :water]),
+      writing: :change(:liquid),
+    },
+    Decision {
+      cook: :joanne,
+      recipe: recipe_with([:carrot, :raisins, :rice_cooker]),
+      writing: :reason(:heat),
+    },
+    Decision {
+      cook: :mateo,
+      recipe: recipe_with([:low_oven, :all_day, :coffee_can, :sourdough]),
+      writing: :change(:leaven),
+    },
+    Decision {
+      cook: :wren,
+      recipe: recipe_with([:cornmeal, :low_oven, :all_day, :water]),
+      writing: :reason(:flour),
+    },
+    Decision {
+      cook: :theo,
+      recipe: recipe_with([:banana, :raisins, :steamer]),
+      writing: :change(:sweet),
+    },
+    Decision { cook: :hana, recipe: recipe_with([:carrot]), writing: :nothing },
+  ]
 }

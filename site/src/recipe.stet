@@ -1,4 +1,5 @@
 // A recipe has eight parts, and each part can be done in several ways.
+import json { Json }
 
 // The first five parts happen at the mixing bowl, and the last three at the fire.
 pub table Part | title: Str   | is_at_bowl: Bool {
@@ -70,6 +71,8 @@ pub data Parts<T> {
   heat: T,
   time: T,
 }
+
+pub Parts<T: Json> is Json
 
 pub fn parts_from<T, E>(make: fn(Part) -> T fails E) -> Parts<T> fails E {
   Parts {

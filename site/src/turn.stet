@@ -1,10 +1,12 @@
 // One cook's turn: what they knew, what they baked, and the card that they left.
+import json { Json }
 import ./card { Card, Choice, Knowledge, Note, Step, choices, first_card, is_fair }
 import ./cooks { Cook }
 import ./recipe { Part, Parts, Recipe, Way, parts_from }
 
 // A card has room for one thing from each cook.
 pub type Writing = change(Part) | reason(Part) | nothing
+pub Writing is Json
 
 pub type Refusal = unknown_way(Part) | cannot_write | out_of_turn
 
