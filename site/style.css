@@ -15,7 +15,9 @@
   --rust: #9c3f1c;
 }
 
-body { background: var(--paper); color: var(--ink); }
+body, .app { background: var(--paper); color: var(--ink); }
+.app { min-height: 100dvh; }
+:root:has(#first-loaf) { scroll-behavior: smooth; }
 h1, h2, h3 { font-family: var(--font-heading); font-weight: 600; letter-spacing: 0; }
 [tabindex="-1"]:focus { outline: none; }
 
@@ -38,5 +40,5 @@ h1, h2, h3 { font-family: var(--font-heading); font-weight: 600; letter-spacing:
 button.onward { height: auto; padding: 0.75rem 1.4rem; font-size: 1.05rem; white-space: normal; }
 
 @media (prefers-reduced-motion: reduce) {
-  *, ::before, ::after { animation: none !important; transition: none !important; }
+  *, ::before, ::after { animation: none !important; transition: none !important; scroll-behavior: auto !important; }
 }

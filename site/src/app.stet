@@ -1,11 +1,9 @@
-import ./loaf_panel { LoafPanel }
+import ./opening { Opening }
 import ./pictures/loaf_picture { LoafPaints }
-import ./recipe { first_recipe }
 
 view Page() {
-  <main class="light flow">
+  <main class="app light">
     <LoafPaints/>
-    <h1>"The Way Grandmother Made It"</h1>
-    <LoafPanel recipe={first_recipe}/>
+    <Opening/>
   </main>
 }

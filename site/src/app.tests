@@ -1,9 +1,22 @@
-import test_tabs { css, open_tab }
+import test_tabs { css, open_tab, wait }
 
 with test_tabs
 
-test "the first loaf is drawn and described" {
+test "the first loaf bakes overnight, and is drawn, described and written down" {
   tab = open_tab("/")
+  tab.click("Bury the pot")
+  expect tab.is_visible("Twelve hours pass…") and tab.count(css(".loaf")) == 0
+  wait(4s)
+  expect tab.texts(css(".recipe-card li")) == [
+    "Six cups of rye meal",
+    "A cup of brown sugar",
+    "A spoon of soda",
+    "Salt, and nothing else",
+    "Wet it with soured milk",
+    "Into the pot, lid tied down",
+    "Bury it in the hot ground",
+    "Leave it overnight, twelve hours",
+  ]
   expect tab.texts(css(".tasting dd")) == [
     "Chestnut brown",
     "Well risen, up 60%",
