@@ -37,6 +37,13 @@ h1, h2, h3 { font-family: var(--font-heading); font-weight: 600; letter-spacing:
   background: var(--sheet);
 }
 
+.question { display: block; min-width: 0; }
+.question legend { float: left; display: grid; gap: 0.1rem; width: 100%; margin: 0 0 0.7rem; padding: 0; font: 1.15rem/1.35 var(--font-heading); }
+.options { clear: both; display: grid; grid-template-columns: repeat(auto-fit, minmax(10.5rem, 1fr)); gap: 0.55rem; }
+.options.pairs { grid-template-columns: repeat(auto-fit, minmax(max(13rem, 40%), 1fr)); }
+
+.chapter { max-width: 84rem; margin: 0 auto; padding: 1.5rem 1.5rem 3rem; }
+
 button.onward { height: auto; padding: 0.75rem 1.4rem; font-size: 1.05rem; white-space: normal; }
 
 @media (prefers-reduced-motion: reduce) {

@@ -1,9 +1,24 @@
+import ./game
+import ./kitchen { Kitchen }
 import ./opening { Opening }
 import ./pictures/loaf_picture { LoafPaints }
 
 view Page() {
-  <main class="app light">
+  <div class="app light" id="top">
     <LoafPaints/>
-    <Opening/>
-  </main>
+    if game.screen == :opening {
+      <main><Opening/></main>
+    } else {
+      <div class="chapter"><main><Chapter/></main></div>
+    }
+  </div>
+}
+
+view Chapter() {
+  if game.screen is :kitchen(cook) and game.family.knowledge_of(cook) is some(knew) {
+    // The key starts the draft afresh if another tab changes what this cook inherits.
+    <Kitchen key={(cook, copy knew)} cook={cook} knew={knew}/>
+  } else {
+    <h1>"Everyone has baked"</h1>
+  }
 }

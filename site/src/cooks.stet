@@ -46,6 +46,8 @@ claim every cook: Cook {
 
 pub fn Cook.children(self) -> List<Cook> { Cook.all.filter(other => other.parent == self) }
 
+pub fn Cook.parent_name(self) -> Str { @parent?.called else "nobody" }
+
 // Whether this cook is `elder`, or is descended from them.
 pub fn Cook.comes_from(self, elder: Cook) -> Bool {
   claim if result { self == elder or elder.year < @year }

@@ -1,5 +1,6 @@
 // The first loaf, which bakes overnight in the ground.
 import ./card { first_card }
+import ./game
 import ./loaf_panel { LoafPanel }
 import ./pictures/hot_spring { HotSpring, Hour }
 import ./recipe { first_recipe }
@@ -49,6 +50,9 @@ view FirstLoaf() {
         "She writes it on a card, and nearly fills it. Each cook after her will have room for one "
         "thing: " <strong>"a change, or the reason for it."</strong>
       </p>
+      <button class="primary onward" on.click={game.visit(:kitchen(:sigga))}>
+        "Hand the card to Sigga"
+      </button>
     </div>
   </section>
 }

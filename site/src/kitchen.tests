@@ -1,0 +1,99 @@
+import test_tabs { css, open_tab, wait }
+import ./helpers { sample_game }
+import ./playing { click_each, heading, open_with }
+
+with test_tabs
+
+test "a cook chooses a way, sees the loaf, writes on the card and hands it down" {
+  tab = open_tab("/")
+  tab.click("Bury the pot")
+  wait(4s)
+  tab.click("Hand the card to Sigga")
+  expect heading(tab) == "Sigga, Reykjavík, 1918" and tab.count(css(".tasting")) == 0
+
+  tab.click("White flour")
+  expect tab.texts(css(".tasting dd"))[..2] == ["Hazel brown", "Tall and springy, up 93%"]
+  tab.click("Iceland moss")
+  expect tab.texts(css(".tasting dd"))[..2] == ["Peat brown", "Low and dense, up 37%"]
+  expect tab.attribute(css(".risen .bits"), "data-of") == "moss"
+  expect not tab.is_visible("Hand it down")
+
+  tab.click("Flour: the change")
+  expect tab.texts(css(".recipe-card .line"))[0] == "Half rye, half ground Iceland moss"
+  expect tab.count(css(".recipe-card .note")) == 0
+  tab.click("Hand it down")
+  expect heading(tab) == "Helga, Winnipeg, 1946"
+  expect tab.texts(css(".recipe-card .line"))[0] == "Half rye, half ground Iceland moss"
+  expect tab.texts(css(".option strong")) == ["A low oven", "A moderate oven", "A pan of steam"]
+}
+
+test "a reason goes in the margin in place of the change, and the page says who will know what" {
+  tab = open_with([])
+  tab.click("Bury the pot")
+  wait(4s)
+  click_each(tab, [
+    "Hand the card to Sigga",
+    "Iceland moss",
+    "Flour: the change",
+    "Flour: the reason",
+  ])
+  expect tab.texts(css(".recipe-card .line"))[0] == "Six cups of rye meal"
+  expect tab.texts(css(".recipe-card .note")) == ["No rye to be had, with the war."]
+  expect tab.texts(css(".legacy li")) == [
+    "Helga will remember “Iceland moss”, though it isn't on the card.",
+    "Einar won't see that part done, and will never know about “Iceland moss”.",
+  ]
+}
+
+test "the child who watched can follow her memory, and the one who didn't can't" {
+  tab = open_with(sample_game()[..1])
+  expect tab.texts(css(".seen")) == ["Flour: saw Iceland moss, which isn't on the card."]
+  expect tab.is_visible("It's what Sigga did. The margin says: “No rye to be had, with the war.”")
+  tab.click("A low oven")
+  expect tab.count(css(".tasting")) == 0
+  click_each(tab, ["Iceland moss", "Heat: the change", "Hand it down"])
+  expect heading(tab) == "Einar, Hull, 1949"
+  expect not tab.has_text(css("main"), "moss")
+}
+
+test "changing the loaf after choosing what to write changes what's written" {
+  tab = open_with(sample_game()[..2])
+  click_each(tab, [
+    "Saccharin",
+    "A low oven",
+    "Sweetening: the change",
+    "Black treacle",
+    "Hand it down",
+  ])
+  click_each(tab, ["Rye meal", "Seven hours", "Time: the change", "Hand it down"])
+  expect heading(tab) == "Peter, Leeds, 1976"
+  expect tab.texts(css(".recipe-card .line"))[1] == "Half a tin of black treacle"
+}
+
+test "a cook who saw the oven used doesn't have to guess" {
+  var game = sample_game()[..3].list()
+  game[1].writing = :reason(:heat)
+  expect open_with(game).texts(css(".settled")) == [
+    "The card says to bury it, but the ground here is cold. So Carol uses a low oven, as Helga did.",
+  ]
+}
+
+test "Hana buries her loaf if the card still says to" {
+  tab = open_with(sample_game()[..11])
+  expect tab.has_text(css(".settled"), "borrow a spade") and tab.count(css(".option")) == 0
+  expect tab.is_visible("Pack it for the reunion")
+}
+
+test "finished turns outlast a reload, and a half-made one starts again" {
+  tab = open_with(sample_game()[..1])
+  click_each(tab, ["Rye meal", "A low oven", "Heat: the change", "Hand it down", "Saccharin"])
+  tab.reload()
+  expect heading(tab) == "Einar, Hull, 1949" and not tab.is_checked("Saccharin")
+}
+
+test "a save that can't be read starts the story from the beginning" {
+  tab = open_with(sample_game())
+  tab.store(:local, "family", `{"decisions":[{"cook":"nobody"}]}`)
+  tab.reload()
+  expect tab.is_visible("Bury the pot")
+}
