@@ -6,6 +6,8 @@
 }
 
 header { grid-column: 1 / -1; display: flex; align-items: center; gap: 1.75rem; }
+.keepsakes { position: relative; flex: none; width: 14.5rem; margin-left: 0.6rem; }
+.locket { --portrait-size: 4.4rem; position: absolute; bottom: -0.5rem; left: -0.7rem; }
 h1 { margin: 0.1rem 0 0.35rem; font-size: 2.1rem; line-height: 1.15; }
 h1 span { font-weight: 400; color: var(--faded); }
 

@@ -4,6 +4,8 @@ import ./cooks { Cook }
 import ./draft { Draft }
 import ./game
 import ./loaf_panel { LoafPanel }
+import ./pictures/portrait { Portrait }
+import ./pictures/postcard { Postcard }
 import ./questions { Questions }
 import ./recipe { Part }
 import ./recipe_card { RecipeCard }
@@ -16,6 +18,9 @@ pub view Kitchen(cook: Cook, knew: Knowledge) {
 
   <article class="kitchen">
     <header>
+      <div class="keepsakes">
+        <Postcard cook={cook}/><div class="locket"><Portrait cook={cook}/></div>
+      </div>
       <div>
         <p class="eyebrow">"Generation {cook.generation} of 6"</p>
         <h1 tabindex="-1" autofocus>"{cook.called}, " <span>"{cook.place}, {cook.year}"</span></h1>

@@ -80,6 +80,7 @@ test "a cook who saw the oven used doesn't have to guess" {
 
 test "Hana buries her loaf if the card still says to" {
   tab = open_with(sample_game()[..11])
+  expect tab.attribute(css(".postcard"), "aria-label") == "A postcard of Hveragerði"
   expect tab.has_text(css(".settled"), "borrow a spade") and tab.count(css(".option")) == 0
   expect tab.is_visible("Pack it for the reunion")
 }
