@@ -42,7 +42,19 @@ h1, h2, h3 { font-family: var(--font-heading); font-weight: 600; letter-spacing:
 .options { clear: both; display: grid; grid-template-columns: repeat(auto-fit, minmax(10.5rem, 1fr)); gap: 0.55rem; }
 .options.pairs { grid-template-columns: repeat(auto-fit, minmax(max(13rem, 40%), 1fr)); }
 
-.chapter { max-width: 84rem; margin: 0 auto; padding: 1.5rem 1.5rem 3rem; }
+.chapter {
+  display: grid;
+  grid-template-columns: minmax(0, 1fr) 14rem;
+  align-items: start;
+  gap: 2rem;
+  max-width: 86rem;
+  margin: 0 auto;
+  padding: 1.5rem 1.5rem 3rem;
+}
+
+@media (max-width: 1080px) {
+  .chapter { grid-template-columns: minmax(0, 1fr); padding-inline: 1rem; }
+}
 
 button.onward { height: auto; padding: 0.75rem 1.4rem; font-size: 1.05rem; white-space: normal; }
 

@@ -1,3 +1,5 @@
+import widgets/dialog
+import ./family_tree { FamilyTree }
 import ./game
 import ./kitchen { Kitchen }
 import ./opening { Opening }
@@ -6,10 +8,11 @@ import ./pictures/loaf_picture { LoafPaints }
 view Page() {
   <div class="app light" id="top">
     <LoafPaints/>
+    <dialog.ConfirmDialog/>
     if game.screen == :opening {
       <main><Opening/></main>
     } else {
-      <div class="chapter"><main><Chapter/></main></div>
+      <div class="chapter"><main><Chapter/></main><FamilyTree/></div>
     }
   </div>
 }

@@ -1,9 +1,11 @@
 // What the page remembers: the player's decisions, and which screen they're on.
 import json { Json }
 import storage
+import widgets/dialog
 import ./cooks { Cook }
 import ./family { Decision, replay, without }
 import ./turn { Turn }
+import ./words { listed }
 
 pub type Screen = opening | kitchen(Cook) | reunion
 
@@ -37,8 +39,37 @@ pub fn visit(wanted: Screen) {
   Window.scroll_to("top")
 }
 
-pub fn finish(turn: Turn) {
-  decision = Decision { cook: turn.cook, recipe: turn.recipe(), writing: turn.writing }
-  @saved.change(it => it.decisions = without(it.decisions, decision.cook) + [decision])
+// Keeps a cook's turn, and goes on to the next cook who's waiting.
+pub action finish(take turn: Turn) {
+  skip if running
+
+  if @family.turns.get(turn.cook) != turn {
+    if not await may_unsettle_heirs(turn.cook) { return }
+    decision = Decision { cook: turn.cook, recipe: turn.recipe(), writing: turn.writing }
+    @saved.change(it => it.decisions = without(it.decisions, decision.cook) + [decision])
+  }
+
   visit(@latest)
+}
+
+// Changing a turn takes back those of the cook's descendants, so the player is asked first.
+fn may_unsettle_heirs(cook: Cook) -> Bool {
+  heirs =
+    Cook.all.filter(heir => heir != cook and heir.comes_from(cook) and @family.turns.has(heir))
+  if heirs.is_empty() { return true }
+  await dialog.confirm(
+    "Change what {cook.called} did?",
+    detail: "{listed(heirs.map(heir => heir.called))} will have to bake again.",
+    accept: "Change it",
+  )
+}
+
+pub action start_over() {
+  skip if running
+
+  detail = "Every loaf and card since Guðrún's will be forgotten."
+  if await dialog.confirm("Start over?", detail, accept: "Forget them", is_destructive: true) {
+    @saved.set(Saved {})
+    visit(:opening)
+  }
 }

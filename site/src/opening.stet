@@ -7,7 +7,8 @@ import ./recipe { first_recipe }
 import ./recipe_card { RecipeCard }
 
 pub view Opening() {
-  var hour = Hour.dusk
+  // Somebody who comes back to look at the first loaf doesn't have to wait for it again.
+  var hour: Hour = if game.latest == :opening { :dusk } else { :morning }
 
   action bake_overnight() {
     skip if running
@@ -28,7 +29,9 @@ pub view Opening() {
         "Guðrún bakes her rye bread in the ground, where a hot spring warms the shore. Carry her "
         "recipe through six generations of moves and shortages, and see what comes back."
       </p>
-      if @hour == :dusk {
+      if game.latest != :opening {
+        <button class="onward" on.click={game.visit(game.latest)}>"Back to the family"</button>
+      } else if @hour == :dusk {
         <button class="onward" on.click={bake_overnight()}>"Bury the pot"</button>
       } else {
         <p class="prose hours" role="status">

@@ -1,0 +1,64 @@
+import test_tabs { css, open_tab }
+import ./helpers { sample_game }
+import ./playing { click_each, heading, open_with }
+
+with test_tabs
+
+test "a cook can be visited once their parent has baked" {
+  tab = open_with(sample_game()[..2])
+  expect tab.texts(css(".relative:enabled")) == ["Guðrún", "Sigga", "Helga", "Einar", "Carol"]
+  expect tab.texts(css(".relative[aria-current]")) == ["Einar"]
+  expect tab.count(css(".tiny-slice")) == 3 and tab.is_disabled("The reunion, 2026")
+
+  click_each(tab, ["Carol, 1972", "Rye meal", "Three hours", "Time: the change", "Hand it down"])
+  expect heading(tab) == "Einar, Hull, 1949" and not tab.is_disabled("David, 1995")
+}
+
+test "each cook stands over their own descendants" {
+  expect [Cook.gudrun, :carol, :kristin, :einar, :hana].map(across)
+    == [50.0, 25.0, 37.5, 75.0, 87.5]
+}
+
+test "looking at an old turn and leaving it as it was loses nothing" {
+  tab = open_with(sample_game()[..5])
+  tab.click("Sigga, 1918")
+  expect tab.is_checked("Iceland moss") and tab.is_checked("Flour: the reason")
+  click_each(tab, ["White flour", "Iceland moss", "Hand it down"])
+  expect heading(tab) == "David, Tucson, 1995"
+  click_each(tab, ["Guðrún, 1894", "Back to the family"])
+  expect heading(tab) == "David, Tucson, 1995"
+}
+
+test "changing an old turn asks first, and takes back only that cook's descendants" {
+  tab = open_with(sample_game())
+  click_each(tab, ["Peter, 1976", "Cocoa", "Hand it down"])
+  expect tab.is_visible("Joanne, Theo and Hana will have to bake again.")
+  tab.click("Cancel")
+  expect tab.count(css(".tiny-slice")) == 13 and tab.is_checked("Cocoa")
+
+  click_each(tab, ["Hand it down", "Change it"])
+  expect heading(tab) == "Joanne, Singapore, 2001" and tab.count(css(".tiny-slice")) == 10
+  expect tab.has_text(css(".memory"), "cocoa")
+}
+
+test "starting over asks first, and goes back to the unbaked loaf" {
+  tab = open_with(sample_game()[..3])
+  click_each(tab, ["Start over", "Cancel"])
+  expect heading(tab) == "Carol, Duluth, 1972"
+  click_each(tab, ["Start over", "Forget them"])
+  expect tab.is_visible("Bury the pot")
+  tab.reload()
+  expect tab.is_visible("Bury the pot")
+}
+
+test "a half-made turn starts again when another tab changes what the cook inherits" {
+  tab = open_with(sample_game()[..1])
+  click_each(tab, ["Helga, 1946", "Iceland moss", "A low oven", "Heat: the change"])
+  other = open_tab("/")
+  click_each(other, ["Sigga, 1918", "White flour", "Flour: the change", "Hand it down"])
+  expect tab.texts(css(".recipe-card .line"))[0] == "Half rye, half white flour"
+  expect not tab.is_checked("A low oven")
+
+  click_each(other, ["Start over", "Forget them"])
+  expect tab.is_visible("Bury the pot")
+}
