@@ -61,3 +61,10 @@ button.onward { height: auto; padding: 0.75rem 1.4rem; font-size: 1.05rem; white
 @media (prefers-reduced-motion: reduce) {
   *, ::before, ::after { animation: none !important; transition: none !important; scroll-behavior: auto !important; }
 }
+
+.comparison { --row-background: var(--sheet); }
+.comparison th { font: 600 1.1rem var(--font-heading); color: var(--ink); }
+.comparison mark { padding: 0.1rem 0.3rem; margin-left: -0.3rem; background: #fbe0a8; }
+.comparison table { width: 100%; table-layout: fixed; }
+.comparison td { white-space: normal; font-size: 0.93rem; }
+.comparison .aspect { font-weight: 600; color: var(--faded); }

@@ -4,6 +4,7 @@ import ./game
 import ./kitchen { Kitchen }
 import ./opening { Opening }
 import ./pictures/loaf_picture { LoafPaints }
+import ./reunion/reunion { Reunion }
 
 view Page() {
   <div class="app light" id="top">
@@ -22,6 +23,6 @@ view Chapter() {
     // The key starts the draft afresh if another tab changes what this cook inherits.
     <Kitchen key={(cook, copy knew)} cook={cook} knew={knew}/>
   } else {
-    <h1>"Everyone has baked"</h1>
+    <Reunion family={game.family}/>
   }
 }

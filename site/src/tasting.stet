@@ -17,7 +17,7 @@ pub fn taste(recipe: Recipe) -> Tasting {
 
 fn color(loaf: Loaf) -> Text {
   if loaf.is_burnt { return "Charred black" }
-  lean = if loaf.warmth <= -15 { Lean.gray } else if loaf.warmth >= 15 { :gold } else { :brown }
+  lean = if loaf.warmth <= -12 { Lean.gray } else if loaf.warmth >= 12 { :gold } else { :brown }
   shade(loaf.darkness, lean)
 }
 

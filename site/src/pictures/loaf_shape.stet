@@ -89,7 +89,7 @@ pub data Bits { way: Way, color: Literal, count: Int, size: F64, flatness: F64 }
 const all_bits: List<Bits> = [
   Bits { way: :moss, color: "#8a9660", count: 46, size: 3.4, flatness: 0.3 },
   Bits { way: :potato, color: "#e2cfa0", count: 16, size: 4.0, flatness: 0.8 },
-  Bits { way: :carrot, color: "#ee8422", count: 32, size: 7.0, flatness: 0.24 },
+  Bits { way: :carrot, color: "#e4560e", count: 32, size: 7.0, flatness: 0.24 },
   Bits { way: :dates, color: "#4a1d0c", count: 11, size: 10.0, flatness: 0.55 },
   Bits { way: :banana, color: "#2e2018", count: 50, size: 2.4, flatness: 0.3 },
   Bits { way: :raisins, color: "#2a0f1c", count: 18, size: 7.5, flatness: 0.72 },

@@ -1,0 +1,48 @@
+// A table of how each cousin's loaf came out, and of what went into it.
+import fields
+import extra/data_table
+import ../recipe { Part }
+import ../tasting { taste }
+import ../turn { Turn }
+import ../words { capitalized }
+
+data Row { aspect: Text, mateo: Text, wren: Text, theo: Text, hana: Text }
+Row is fields.Fields
+
+// Whether this is an ingredient or a method that only one cousin used.
+fn Row.is_odd_one_out(self, text: Str) -> Bool {
+  Part.all.any(part => part.title == @aspect)
+    and [@mateo, @wren, @theo, @hana].count(cell => cell == text) == 1
+}
+
+fn row(aspect: Str, guests: [Turn], describe: fn(Turn) -> Text) -> Row {
+  [mateo, wren, theo, hana] = guests.map(describe) else panic("four cousins come to the reunion")
+  Row { aspect, mateo, wren, theo, hana }
+}
+
+fn rows(guests: [Turn]) -> List<Row> {
+  tasted: List<Row> = [
+    row("Color", guests, guest => taste(guest.recipe()).color),
+    row("Rise", guests, guest => taste(guest.recipe()).rise),
+    row("Crumb", guests, guest => taste(guest.recipe()).texture),
+    row("Taste", guests, guest => taste(guest.recipe()).taste),
+  ]
+  tasted + Part.all.map(
+    part => row(part.title, guests, guest => capitalized(guest.recipe().get(part).label))
+  )
+}
+
+pub view Comparison(guests: [Turn]) {
+  live columns = [data_table.column("aspect", "Loaf", sortable: false, cell_class: "aspect")]
+    + guests.map(guest => data_table.column(guest.cook.name, guest.cook.called, sortable: false))
+  live table = data_table.table(rows(guests), it => it.aspect, @columns)
+
+  <div class="panel">
+    <data_table.Table table={@table} label="The four loaves" class="comparison">
+      view cell(it, field) {
+        text = @table.cell_text(it, field)
+        if it.is_odd_one_out(text) { <mark>{text}</mark> } else { {text} }
+      }
+    </data_table.Table>
+  </div>
+}

@@ -1,0 +1,41 @@
+// The reunion, where the four cousins put their loaves on one table.
+import ../cooks { cousins, reunion_year }
+import ../family { Family }
+import ../pictures/loaf_picture { LoafPicture }
+import ../pictures/portrait { Portrait }
+import ../turn { Turn }
+import ./comparison { Comparison }
+
+pub view Reunion(family: Family) {
+  live guests = cousins.filter_map(cousin => family.turns.get(cousin))
+
+  <article class="reunion">
+    <header>
+      <p class="eyebrow">"Laugarvatn, {reunion_year}"</p>
+      <h1 tabindex="-1" autofocus>"The reunion"</h1>
+      <p class="prose">
+        "Four cousins meet beside the lake. Each was asked to bring a loaf of Grandmother's bread, "
+        "and each of them has."
+      </p>
+    </header>
+    <div class="spread">
+      for guest in @guests key guest.cook { <PlaceSetting guest={guest}/> }
+    </div>
+    <section>
+      <h2>"Side by side"</h2>
+      <p class="prose">"What only one cousin does is marked."</p>
+      <Comparison guests={@guests}/>
+    </section>
+  </article>
+}
+
+view PlaceSetting(guest: Turn) {
+  <figure>
+    <figcaption>
+      <Portrait cook={guest.cook}/>
+      <strong>{guest.cook.called}</strong>
+      <span>"from {guest.cook.place}"</span>
+    </figcaption>
+    <LoafPicture recipe={guest.recipe()}/>
+  </figure>
+}

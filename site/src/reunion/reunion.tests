@@ -1,0 +1,40 @@
+import test_tabs { css }
+import ../helpers { sample_game }
+import ../playing { heading, open_with }
+
+with test_tabs
+
+test "the last loaf leads to the reunion, where each cousin has their own" {
+  tab = open_with(sample_game()[..11])
+  tab.click("Pack it for the reunion")
+  expect heading(tab) == "The reunion"
+  expect tab.texts(css(".spread strong")) == ["Mateo", "Wren", "Theo", "Hana"]
+
+  // Sourdough gives 65 of gas, of which rye holds 80%. Soda with no acid gives 15, of which corn
+  // holds 35%. Soda and soured milk give 75.
+  expect tab.texts(css(".spread .rise-mark")) == ["+52%", "+5%", "+60%", "+60%"]
+  expect tab.count(css(".spread .risen .bits")) == 3
+}
+
+test "the table says what each cousin really baked, whatever their card says" {
+  tab = open_with(sample_game())
+  expect tab.texts(css(".comparison mark")) == [
+    "Cornmeal", "Banana", "Grated carrot", "Sourdough", "Raisins", "Tap water", "A coffee can",
+    "A pan of steam", "Hot ground",
+  ]
+  cells = tab.texts(css(".comparison td"))
+  expect cells.chunks(5).map(row => row.join(" | ")) == [
+    "Color | Nearly black | Amber | Hazel brown | Amber",
+    "Rise | Well risen, up 52% | Flat as a brick, up 5% | Well risen, up 60% | Well risen, up 60%",
+    "Crumb | Crumbly, with a thick crust | Crumbly, with a thick crust | Sticky as pudding, with no crust | Moist, with no crust",
+    "Taste | Sweet and sharp, with rye and toffee | Sweet and soapy, with corn and toffee | Sweet and tangy, with rye, banana and raisins | Barely sweet and tangy, with rye, carrot and a breath of sulfur",
+    "Flour | Rye meal | Cornmeal | Rye meal | Rye meal",
+    "Sweetening | Brown sugar | Brown sugar | Banana | Grated carrot",
+    "Leaven | Sourdough | Baking soda | Baking soda | Baking soda",
+    "Extras | Only salt | Only salt | Raisins | Only salt",
+    "Liquid | Soured milk | Tap water | Soured milk | Soured milk",
+    "Vessel | A coffee can | A lidded pot | A lidded pot | A lidded pot",
+    "Heat | A low oven | A low oven | A pan of steam | Hot ground",
+    "Time | A day and a night | A day and a night | Twelve hours | Twelve hours",
+  ]
+}
