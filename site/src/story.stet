@@ -1,6 +1,6 @@
 // The words of the family's story. None of them changes what a cook can do.
-import ./card { Note }
-import ./cooks { Cook, Trouble }
+import ./card { Note, Step }
+import ./cooks { Cook, Trouble, trouble_with }
 import ./recipe { Way }
 
 // A reason, as it's squeezed into the margin.
@@ -106,4 +106,23 @@ pub table inspiration(way: Way) -> Str {
   :seven_hours  => "One good day's sleep."
   :all_day      => "Until the same time tomorrow."
   else          => ""
+}
+
+// Why a step was first taken, as the narrator tells it. The words follow "because".
+pub fn cause(step: Step) -> Text {
+  match trouble_with(step.by, step.way.part) {
+    some(:no_rye) => "the war had stopped the rye ships"
+    some(:cold_ground) => "the ground in {step.by.place} is cold"
+    some(:rationing) => "sugar was rationed"
+    some(:night_shift) => "she worked nights"
+    some(:fussy_child) => "a five-year-old wouldn't eat it"
+    some(:lost_pot) => "the movers had lost the pot"
+    some(:milk_allergy) => "her daughter couldn't have milk"
+    some(:no_stove) => "her flat had no stove"
+    some(:empty_shelves) => "the stores had no soda"
+    some(:celiac) => "Sam can't have gluten"
+    some(:weaning) => "the baby couldn't have sugar"
+    some(:no_kitchen) => "her room had no kitchen"
+    none => "that was how she made it"
+  }
 }

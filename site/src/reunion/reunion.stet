@@ -5,6 +5,7 @@ import ../pictures/loaf_picture { LoafPicture }
 import ../pictures/portrait { Portrait }
 import ../turn { Turn }
 import ./comparison { Comparison }
+import ./table_talk { TableTalk }
 
 pub view Reunion(family: Family) {
   live guests = cousins.filter_map(cousin => family.turns.get(cousin))
@@ -21,6 +22,10 @@ pub view Reunion(family: Family) {
     <div class="spread">
       for guest in @guests key guest.cook { <PlaceSetting guest={guest}/> }
     </div>
+    <section>
+      <h2>"It starts politely"</h2>
+      <TableTalk guests={@guests}/>
+    </section>
     <section>
       <h2>"Side by side"</h2>
       <p class="prose">"What only one cousin does is marked."</p>

@@ -38,3 +38,18 @@ test "the table says what each cousin really baked, whatever their card says" {
     "Time | A day and a night | A day and a night | Twelve hours | Twelve hours",
   ]
 }
+
+test "the cousins argue from their own cards and memories" {
+  tab = open_with(sample_game())
+  expect tab.texts(css(".remark strong"))
+    == ["Mateo", "Wren", "Wren", "Mateo", "Theo", "Hana", "Hana", "Theo", "Mateo"]
+  said = tab.texts(css(".remark span"))
+  expect said[0]
+    == "Wren, yours tastes of soap. And a lidded pot? Grandmother used a coffee can. It's on the card."
+  expect said[1] == "Then explain my card: “Into the pot, lid tied down.”"
+  expect said[4]
+    == "Hana, yours isn't sweet enough. And only salt? Grandmother used raisins. I saw it done at home."
+  expect said[8] == "Well, Wren and I agree that she used a low oven. So that much is certain."
+  expect tab.texts(css(".aside"))[4]
+    == "She never did. Helga used a low oven in 1946, because the ground in Winnipeg is cold."
+}

@@ -1,0 +1,126 @@
+// Puts the argument into words. A cousin speaks only from their own turn and from the loaves on the
+// table. The asides are the narrator's, who knows where each step began.
+import ../card { Note, Step }
+import ../cooks { Cook }
+import ../loaf { Loaf, bake }
+import ../recipe { Part, Way }
+import ../story { cause, margin_text }
+import ../turn { Turn }
+import ../words { listed }
+import ./disputes { Alliance, Dispute, alliance, disputes }
+
+pub data Remark { speaker: Cook, text: Text }
+pub data Exchange { remarks: List<Remark>, aside: Text }
+
+pub fn argument(guests: [Turn]) -> List<Exchange> {
+  var exchanges = List<Exchange>()
+  for round, dispute in disputes(guests) { exchanges.push(quarrel(guests, dispute, round)) }
+  if alliance(guests) is some(found) { exchanges.push(agreement(found)) }
+  exchanges
+}
+
+fn quarrel(guests: [Turn], dispute: Dispute, round: Size) -> Exchange {
+  (accuser, accused) = (guests[dispute.accuser], guests[dispute.accused])
+  (mine, theirs) = (accuser.made.get(dispute.part).step, accused.made.get(dispute.part).step)
+  complaint = fault(bake(accuser.recipe()), bake(accused.recipe()))
+  Exchange {
+    remarks: [
+      Remark {
+        speaker: accuser.cook,
+        text: "{accused.cook.called}, yours {complaint}. And {theirs.way.label}? "
+          + "Grandmother {did(mine.way)}. {evidence(accuser, dispute.part, round)}",
+      },
+      Remark { speaker: accused.cook, text: defense(accused, dispute.part, round) },
+    ],
+    aside: ruling(accuser.cook, mine, accused.cook, theirs),
+  }
+}
+
+// The most striking way in which another loaf differs from one's own.
+fn fault(mine: Loaf, theirs: Loaf) -> Text {
+  if theirs.is_raw and not mine.is_raw { return "is raw in the middle" }
+  if theirs.is_burnt and not mine.is_burnt { return "is burnt" }
+  if theirs.is_soapy and not mine.is_soapy { return "tastes of soap" }
+
+  // A step of sweetness is as noticeable as six of anything else.
+  gaps: List<(Int, Text, Text)> = [
+    (theirs.darkness - mine.darkness, "is too dark", "is too pale"),
+    (theirs.rise - mine.rise, "is all air", "has hardly risen"),
+    (theirs.moisture - mine.moisture, "is soggy", "is dry"),
+    ((theirs.sweetness - mine.sweetness) * 6, "is practically cake", "isn't sweet enough"),
+  ]
+  (gap, more, less) = gaps.max_by(it => it.0.abs()) else panic("the list has four items")
+  if gap.abs() < 10 { "is close, but something's off" } else if gap > 0 { more } else { less }
+}
+
+fn did(way: Way) -> Text {
+  if way.part == :time { "gave it {way.label}" } else { "used {way.label}" }
+}
+
+// There's one of each of these for each round, so that the cousins don't repeat each other.
+const appeals_to_card: List<Text> = [
+  "It's on the card.",
+  "I have it in writing.",
+  "Look, I brought the card.",
+  "The card is quite clear.",
+]
+
+const card_replies: List<Text> = [
+  "Then explain my card",
+  "I did just what my card says",
+  "Not according to my card",
+  "I can read too",
+]
+
+fn evidence(guest: Turn, part: Part, round: Size) -> Text {
+  if guest.made.get(part).source == :memory {
+    "I saw it done at home."
+  } else {
+    appeals_to_card[round]
+  }
+}
+
+fn defense(guest: Turn, part: Part, round: Size) -> Text {
+  choice = guest.made.get(part)
+  match choice.source {
+    :card => "{card_replies[round]}: “{choice.step.way.line}.”"
+    :idea(trouble) =>
+      "I had no choice. {margin_text(Note { trouble, by: guest.cook })} She'd have done the same."
+    :memory => match guest.knew.card.reason_for(choice.step) {
+      some(note) => "That's how we made it at home. There's even a note: “{margin_text(note)}”"
+      none => "It isn't on the card, but I watched it being made, and I trust my eyes."
+    }
+  }
+}
+
+fn origin(step: Step) -> Text {
+  "{step.by.called} {did(step.way)} in {step.by.year}, because {cause(step)}."
+}
+
+fn ruling(accuser: Cook, mine: Step, accused: Cook, theirs: Step) -> Text {
+  if mine.by == :gudrun {
+    "{accuser.called} happens to be right. {origin(theirs)}"
+  } else if theirs.by == :gudrun {
+    "{accused.called} has it as Guðrún did. {origin(mine)}"
+  } else {
+    "Guðrún did neither. {origin(mine)} {origin(theirs)}"
+  }
+}
+
+fn agreement(found: Alliance) -> Exchange {
+  speaker = found.members[0]
+  allies = listed(found.members[1..].map(member => member.called) + ["I"])
+  Exchange {
+    remarks: [
+      Remark {
+        speaker,
+        text: "Well, {allies} agree that she {did(found.step.way)}. So that much is certain.",
+      },
+    ],
+    aside: if found.step.by == :gudrun {
+      "For once, it is."
+    } else {
+      "She never did. {origin(found.step)}"
+    },
+  }
+}

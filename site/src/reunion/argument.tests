@@ -1,0 +1,64 @@
+import ../cooks { cousins }
+import ../family { Decision, replay }
+import ../helpers { random_game, recipe_with, sample_game }
+
+fn guests_of(decisions: [Decision]) -> List<Turn> {
+  family = replay(decisions)
+  cousins.map(cousin => family.turns[cousin])
+}
+
+test "whatever was chosen, everyone picks a quarrel, and two of them agree on something" (
+  seed: u64,
+) {
+  guests = guests_of(random_game(seed))
+  expect disputes(guests).map(dispute => dispute.accuser) == [0, 1, 2, 3]
+  expect argument(guests).size == 5
+}
+
+test "no cousin speaks of an earlier cook's year, or of Guðrún, whom they can't know" (seed: u64) {
+  for exchange in argument(guests_of(random_game(seed))) {
+    for remark in exchange.remarks {
+      expect not remark.text.contains("Guðrún")
+      expect Cook.all.all(cook => not remark.text.contains("{cook.year}"))
+    }
+  }
+}
+
+fn fault_in(theirs: [Way], mine: [Way]) -> Text {
+  fault(bake(recipe_with(mine)), bake(recipe_with(theirs)))
+}
+
+test "a complaint is true of the two loaves" {
+  expect fault_in([:three_hours], []) == "is raw in the middle"
+  expect fault_in([:hot_oven, :all_day], []) == "is burnt"
+  expect fault_in([:water], []) == "tastes of soap"
+  expect fault_in([:cocoa], []) == "is too dark" and fault_in([], [:cocoa]) == "is too pale"
+  expect fault_in([:unleavened], []) == "has hardly risen"
+    and fault_in([], [:unleavened]) == "is all air"
+  expect fault_in([:low_oven, :loaf_pan], []) == "is dry" and fault_in([:steamer], []) == "is soggy"
+  expect fault_in([:marmalade], []) == "is practically cake"
+  expect fault_in([:carton], []) == "is close, but something's off"
+}
+
+test "a defense gives the grounds that the cousin really has" {
+  [_, wren, theo, _] = guests_of(sample_game()) else panic("there are four")
+  expect defense(wren, :liquid, 0) == "Then explain my card: “Wet it with water.”"
+  expect defense(wren, :flour, 0)
+    == "I had no choice. Sam can't have gluten. She'd have done the same."
+  expect defense(theo, :extra, 0)
+    == "That's how we made it at home. There's even a note: “Joanne won't eat it plain.”"
+  expect evidence(theo, :extra, 0) == "I saw it done at home."
+}
+
+test "the narrator says who is right, if anyone is" {
+  rye_ships = "Sigga used Iceland moss in 1918, because the war had stopped the rye ships."
+  (rye, moss, teff) = (
+    Step { way: :rye, by: :gudrun },
+    Step { way: :moss, by: :sigga },
+    Step { way: :teff, by: :wren },
+  )
+  expect ruling(:theo, rye, :mateo, moss) == "Theo happens to be right. {rye_ships}"
+  expect ruling(:mateo, moss, :theo, rye) == "Theo has it as Guðrún did. {rye_ships}"
+  expect ruling(:mateo, moss, :wren, teff)
+    == "Guðrún did neither. {rye_ships} Wren used teff in 2022, because Sam can't have gluten."
+}
