@@ -14,6 +14,9 @@
 .title { margin: 0; padding: 0 0.4rem 0.3rem; border-bottom: 3px double #b5533c99; font-size: 1.5rem; }
 ol { margin: 0; padding: 0; list-style: none; }
 li { margin: 0; padding: 0.2rem 0; border-bottom: 1px solid #7d9cb655; }
+button { display: block; width: 100%; padding: 0.1rem; border-radius: 4px; font: inherit; color: inherit; text-align: left; }
+button:hover { background: #f3d58a66; }
+button[aria-pressed="true"] { background: #f3c95f99; box-shadow: -4px 0 0 var(--rust); }
 .line { display: inline-block; padding: 0.14rem 0.4rem; }
 
 .line:not(.hand-1) { box-shadow: 0 1px 2px #3b260f66; animation: paste 0.35s ease-out; }

@@ -1,16 +1,23 @@
 // The card. Each change is a slip pasted over the old line, in the writing of its generation.
-import ./card { Card }
+import ./card { Card, Step }
 import ./recipe { Part }
 import ./story { margin_text }
 
-pub view RecipeCard(card: Card) {
+// If a line is `selected`, then all of them can be pressed.
+pub view RecipeCard(card: Card, selected: Part? = none, on.select: Part) {
   <div class="recipe-card">
     <p class="title" lang="is">"Rúgbrauð"</p>
     <ol>
       for part in Part.all {
         step = card.lines.get(part)
         <li>
-          <span class="line hand-{step.by.generation}" key={step}>{step.way.line}</span>
+          if selected is none {
+            <Line step={step}/>
+          } else {
+            <button class="plain" aria-pressed={selected == part} on.click={on.select(part)}>
+              <Line step={step}/>
+            </button>
+          }
           for note in card.notes.filter(note => note.trouble.part == part) key note.by {
             <span class="note ink-{note.by.generation}">{margin_text(note)}</span>
           }
@@ -18,4 +25,9 @@ pub view RecipeCard(card: Card) {
       }
     </ol>
   </div>
+}
+
+// The key makes a new slip of a new step, so that it's seen being pasted on.
+view Line(step: Step) {
+  <span class="line hand-{step.by.generation}" key={step}>{step.way.line}</span>
 }

@@ -126,3 +126,18 @@ pub fn cause(step: Step) -> Text {
     none => "that was how she made it"
   }
 }
+
+// The year in which a trouble went away, and how. Two of them never do.
+pub table ending(trouble: Trouble) -> (Int, Str)? {
+  :no_rye                 => (1919, "The rye ships came back")
+  :rationing              => (1953, "Sugar came off the ration")
+  :night_shift            => (1979, "Carol moved to day shifts")
+  :fussy_child            => (1981, "Joanne began to eat anything")
+  :lost_pot               => (1996, "The pot turned up in the garage")
+  :milk_allergy           => (2003, "Wren outgrew the allergy")
+  :no_stove               => (2009, "Joanne moved to a flat with an oven")
+  :empty_shelves          => (2020, "The stores had soda again")
+  :weaning                => (2025, "The baby discovered cake")
+  :no_kitchen             => (2025, "The summer job ended")
+  :cold_ground or :celiac => none
+}

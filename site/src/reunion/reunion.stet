@@ -4,6 +4,7 @@ import ../family { Family }
 import ../pictures/loaf_picture { LoafPicture }
 import ../pictures/portrait { Portrait }
 import ../turn { Turn }
+import ./cards { Cards }
 import ./comparison { Comparison }
 import ./table_talk { TableTalk }
 
@@ -30,6 +31,11 @@ pub view Reunion(family: Family) {
       <h2>"Side by side"</h2>
       <p class="prose">"What only one cousin does is marked."</p>
       <Comparison guests={@guests}/>
+    </section>
+    <section>
+      <h2>"Out come the cards"</h2>
+      <p class="prose">"Press any line to see who wrote it, when and why."</p>
+      <Cards family={family}/>
     </section>
   </article>
 }

@@ -1,0 +1,78 @@
+// The four final cards, on which any line can be traced to the cook who wrote it.
+import widgets/tabs
+import ../card { Step }
+import ../cooks { Cook, cousins, reunion_year, trouble_with }
+import ../family { Family }
+import ../pictures/portrait { Portrait }
+import ../recipe { Part }
+import ../recipe_card { RecipeCard }
+import ../story { cause, ending }
+import ../turn { Turn }
+
+pub view Cards(family: Family) {
+  var owner = Cook.mateo
+  var pressed: Part? = none
+
+  turn = family.turns.get(@owner) else return
+  part = @pressed else oldest_change(turn)
+
+  <tabs.Tabs
+    id="cards"
+    aria-label="Cards"
+    items={cousins}
+    selected={@owner}
+    on.select={@owner = value}
+  >
+    view label(cousin) { "{cousin.called}'s card" }
+  </tabs.Tabs>
+  <tabs.Panel id="cards">
+    <div class="tracing">
+      <RecipeCard card={turn.card} selected={part} on.select={@pressed = value}/>
+      <Provenance family={family} turn={turn} part={part}/>
+    </div>
+  </tabs.Panel>
+}
+
+// Until a line is pressed, the one with the longest story is shown.
+fn oldest_change(turn: Turn) -> Part {
+  changed = Part.all.filter(part => turn.card.lines.get(part).by != :gudrun)
+  changed.min_by(part => turn.card.lines.get(part).by.year) else :flour
+}
+
+view Provenance(family: Family, turn: Turn, part: Part) {
+  live line = turn.card.lines.get(part)
+  live made = turn.made.get(part).step
+
+  <div class="panel provenance" aria-live="polite">
+    <p class="eyebrow">{@line.way.line}</p>
+    <h3>"{@line.by.called} wrote this in {@line.by.place}, in {@line.by.year}."</h3>
+    <ol class="chain" aria-label="The hands that it passed through">
+      for holder in family.trace(turn.cook, @line) key holder.cook {
+        <li>
+          <Portrait cook={holder.cook}/>{holder.cook.called}<small>"{holder.cook.year}"</small>
+        </li>
+      }
+    </ol>
+    if @line.by == :gudrun {
+      <p class="prose">"It's one of the first eight lines, and nobody has covered it."</p>
+    } else if family.turns.get(@line.by) is some(author) {
+      <p class="prose">
+        "It covers “{author.knew.card.lines.get(part).way.line}”. The card had no room to say that "
+        "it was because {cause(@line)}."
+      </p>
+      <p class="prose">{aftermath(@line)}</p>
+    }
+    if @made != @line {
+      <p class="prose unwritten">
+        "But that isn't what {turn.cook.called} does. “{@made.way.line}” was never written down. "
+        "{@made.by.called} began it in {@made.by.year}, because {cause(@made)}."
+      </p>
+    }
+  </div>
+}
+
+fn aftermath(step: Step) -> Text {
+  trouble = trouble_with(step.by, step.way.part) else panic("every change comes from a trouble")
+  (year, how) = ending(trouble) else return "That's still so."
+  "{how} in {year}. The line has outlived its reason by {(reunion_year - year).with_noun("year", "years")}."
+}

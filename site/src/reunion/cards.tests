@@ -1,0 +1,45 @@
+import test_tabs { css }
+import ../helpers { sample_game }
+import ../playing { click_each, open_with }
+
+with test_tabs
+
+test "a changed line traces to its cook and year, and says how long it has outlived its reason" {
+  tab = open_with(sample_game())
+  tab.click("Hana's card")
+  expect tab.texts(css(".provenance h3")) == ["Einar wrote this in Hull, in 1949."]
+  expect tab.texts(css(".chain small")) == ["1949", "1976", "2001", "2025"]
+  expect tab.texts(css(".provenance .prose")) == [
+    "It covers “A cup of brown sugar”. The card had no room to say that it was because sugar was rationed.",
+    "Sugar came off the ration in 1953. The line has outlived its reason by 73 years.",
+  ]
+}
+
+test "a line that has been covered twice traces to the last cook who wrote it" {
+  tab = open_with(sample_game())
+  click_each(tab, ["Theo's card", "Two black bananas"])
+  expect tab.texts(css(".provenance h3")) == ["Theo wrote this in Lisbon, in 2024."]
+  expect tab.has_text(css(".provenance"), "It covers “Three carrots, grated”.")
+  expect tab.has_text(css(".provenance"), "by 1 year.")
+}
+
+test "a line that its owner doesn't follow says what they do instead" {
+  tab = open_with(sample_game())
+  click_each(tab, ["Theo's card", "Salt, and nothing else"])
+  expect tab.texts(css(".provenance h3")) == ["Guðrún wrote this in Laugarvatn, in 1894."]
+  expect tab.count(css(".chain li")) == 6
+  expect tab.texts(css(".unwritten")) == [
+    "But that isn't what Theo does. “Salt, and two fistfuls of raisins” was never written down. Peter began it in 1976, because a five-year-old wouldn't eat it.",
+  ]
+
+  // The same part stays selected, so that it can be compared from card to card.
+  tab.click("Mateo's card")
+  expect tab.texts(css(".provenance .eyebrow")) == ["Salt, and nothing else"]
+  expect tab.count(css(".unwritten")) == 0
+}
+
+test "a reason that hasn't ended isn't said to have" {
+  tab = open_with(sample_game())
+  expect tab.texts(css(".provenance h3")) == ["Helga wrote this in Winnipeg, in 1946."]
+  expect tab.is_visible("That's still so.")
+}
