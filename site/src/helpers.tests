@@ -1,9 +1,9 @@
 import random
 import ./card { choices }
-import ./cooks { Cook }
-import ./family { Decision, Family }
+import ./cooks { Cook, cousins }
+import ./family { Decision, Family, replay }
 import ./recipe { Recipe, Way, first_recipe, parts_from }
-import ./turn { writings }
+import ./turn { Turn, writings }
 
 // The first recipe, with these ways in place of its own. Any recipe can be made like this.
 pub fn recipe_with(ways: [Way]) -> Recipe {
@@ -80,4 +80,9 @@ pub fn sample_game() -> List<Decision> {
     },
     Decision { cook: :hana, recipe: recipe_with([:carrot]), writing: :nothing },
   ]
+}
+
+pub fn guests_of(decisions: [Decision]) -> List<Turn> {
+  family = replay(decisions)
+  cousins.map(cousin => family.turns[cousin])
 }

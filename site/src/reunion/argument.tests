@@ -1,11 +1,4 @@
-import ../cooks { cousins }
-import ../family { Decision, replay }
-import ../helpers { random_game, recipe_with, sample_game }
-
-fn guests_of(decisions: [Decision]) -> List<Turn> {
-  family = replay(decisions)
-  cousins.map(cousin => family.turns[cousin])
-}
+import ../helpers { guests_of, random_game, recipe_with, sample_game }
 
 test "whatever was chosen, everyone picks a quarrel, and two of them agree on something" (
   seed: u64,

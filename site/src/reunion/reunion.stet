@@ -7,6 +7,7 @@ import ../turn { Turn }
 import ./cards { Cards }
 import ./comparison { Comparison }
 import ./table_talk { TableTalk }
+import ./verdict { Judgment }
 
 pub view Reunion(family: Family) {
   live guests = cousins.filter_map(cousin => family.turns.get(cousin))
@@ -36,6 +37,10 @@ pub view Reunion(family: Family) {
       <h2>"Out come the cards"</h2>
       <p class="prose">"Press any line to see who wrote it, when and why."</p>
       <Cards family={family}/>
+    </section>
+    <section>
+      <h2>"The verdict"</h2>
+      <Judgment guests={@guests}/>
     </section>
   </article>
 }

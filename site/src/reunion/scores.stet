@@ -1,0 +1,37 @@
+// How the cousins' loaves measure up to the first, and what else the family has managed.
+import ../loaf { bake }
+import ../recipe { Part, Recipe, first_recipe }
+import ../turn { Turn }
+import ./disputes { alliance }
+
+pub fn is_as_first(recipe: Recipe, part: Part) -> Bool {
+  recipe.get(part) == first_recipe.get(part)
+}
+
+// How many of the eight parts are done as Guðrún did them.
+pub fn likeness(recipe: Recipe) -> Int {
+  claim (result == 8) == (recipe == first_recipe)
+
+  Part.all.count(part => is_as_first(recipe, part))
+}
+
+pub table Feat | goal: Str {
+  homecoming   | "Bring Guðrún's loaf to the reunion, with nothing changed"
+  hearsay      | "Bring a habit that was handed down, but never written down"
+  majority     | "Have three cousins inherit the same workaround"
+  patchwork    | "Cover five of the eight lines on one card"
+  disaster     | "Serve one loaf burnt and another raw"
+}
+
+pub fn Feat.is_done(self, guests: [Turn]) -> Bool {
+  match self {
+    :homecoming => guests.any(guest => guest.recipe() == first_recipe)
+    :hearsay => guests.any(guest => Part.all.any(part => guest.made.get(part).source == :memory))
+    :majority =>
+      alliance(guests) is some(found) and found.step.by != :gudrun and found.members.size >= 3
+    :patchwork =>
+      guests.any(guest => Part.all.count(part => guest.card.lines.get(part).by != :gudrun) >= 5)
+    :disaster => guests.any(guest => bake(guest.recipe()).is_burnt)
+      and guests.any(guest => bake(guest.recipe()).is_raw)
+  }
+}
