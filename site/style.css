@@ -17,7 +17,8 @@
 
 body, .app { background: var(--paper); color: var(--ink); }
 .app { min-height: 100dvh; }
-:root:has(#first-loaf) { scroll-behavior: smooth; }
+:root:has(#first-loaf, #loaf, #reckoning) { scroll-behavior: smooth; }
+:where(main h1, main h2, main h3, main p) { margin: 0; }
 h1, h2, h3 { font-family: var(--font-heading); font-weight: 600; letter-spacing: 0; }
 [tabindex="-1"]:focus { outline: none; }
 

@@ -1,4 +1,7 @@
-import test_tabs { css, open_tab, wait }
+import test_tabs { BrowserTab, css, open_tab, wait }
+import ./cooks { Cook }
+import ./helpers { sample_game }
+import ./playing { heading, open_with }
 
 with test_tabs
 
@@ -27,4 +30,49 @@ test "the first loaf bakes overnight, and is drawn, described and written down" 
   // The pot's dough stands 56 high, and 60% more is 89.6.
   expect tab.attribute(css(".rise-mark path"), "d") == "M5 -56H0V-89.6H5"
   expect tab.attribute(css(".risen .crumb"), "fill") == "hsl(26 50% 34%)"
+}
+
+// Answers each question in a kitchen with its last option, and goes on.
+fn take_last_options(tab: BrowserTab) {
+  for group in ["flour", "sweet", "leaven", "extra", "liquid", "vessel", "heat", "time"] {
+    option = css(".option:last-child [name=part-{group}]")
+    if tab.count(option) == 1 { tab.click(option) }
+  }
+
+  writing = css(".option:last-child [name=writing]")
+  if tab.count(writing) == 1 { tab.click(writing) }
+  tab.click(css("footer button"))
+}
+
+test "a family that only ever writes reasons gets to the reunion with Guðrún's eight lines" {
+  tab = open_tab("/")
+  tab.click("Bury the pot")
+  wait(4s)
+  tab.click("Hand the card to Sigga")
+  for cook in Cook.all[1..] {
+    expect heading(tab) == "{cook.called}, {cook.place}, {cook.year}"
+    expect tab.is_focused(css("h1"))
+    take_last_options(tab)
+  }
+
+  expect heading(tab) == "The reunion"
+  for (cousin, notes) in [("Mateo", 5), ("Wren", 5), ("Theo", 5), ("Hana", 4)] {
+    tab.click("{cousin}'s card")
+    expect tab.count(css(".line.hand-1")) == 8 and tab.count(css(".recipe-card .note")) == notes
+  }
+}
+
+test "the opening, a kitchen and the reunion all fit a phone" {
+  set_time_limit(120s)
+  tab = open_with(sample_game())
+  tab.resize(360, 740)
+  for stop in ["All of them", "Theo, 2024", "Guðrún, 1894"] {
+    tab.click(stop)
+    expect not tab.overflows_horizontally(css("html"))
+  }
+}
+
+test "clicking about at random breaks nothing" {
+  set_time_limit(120s)
+  open_with(sample_game()[..each(0, 5, 12)]).run_random_steps(60)
 }

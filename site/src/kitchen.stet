@@ -15,6 +15,17 @@ import ./writing { Legacy, WritingQuestion }
 pub view Kitchen(cook: Cook, knew: Knowledge) {
   var draft = Draft(cook, knew, game.family.turns.get(cook))
   live turn = @draft.turn()
+  live progress = (@draft.made() is not none, @turn is not none)
+  var progress_at_first = @progress
+
+  // On a short screen, the loaf and then the button would otherwise appear below the fold.
+  task keep_up {
+    restart on @progress
+
+    if @progress == @progress_at_first { return }
+    await next_draw()
+    Window.scroll_into_view(if @turn is none { "loaf" } else { "onward" })
+  }
 
   <article class="kitchen">
     <header>
@@ -41,7 +52,7 @@ pub view Kitchen(cook: Cook, knew: Knowledge) {
     <div class="work">
       <Questions draft={edit @draft}/>
       if @draft.made() is some(made) and @draft.recipe() is some(recipe) {
-        <section class="panel" aria-label="{cook.called}'s loaf" aria-live="polite">
+        <section id="loaf" class="panel" aria-label="{cook.called}'s loaf" aria-live="polite">
           <LoafPanel recipe={recipe}/>
         </section>
         <WritingQuestion draft={edit @draft} made={made}/>
@@ -49,7 +60,7 @@ pub view Kitchen(cook: Cook, knew: Knowledge) {
         <p class="waiting">"Choose, and {cook.called}'s loaf will come out here."</p>
       }
       if @turn is some(turn) {
-        <footer>
+        <footer id="onward">
           <Legacy turn={turn}/>
           <button class="primary onward" on.click={game.finish(turn)}>
             if cook.children().is_empty() { "Pack it for the reunion" } else { "Hand it down" }

@@ -1,4 +1,4 @@
-import test_tabs { css, open_tab, wait }
+import test_tabs { BrowserTab, becomes_true, css, open_tab, wait }
 import ./helpers { sample_game }
 import ./playing { click_each, heading, open_with }
 
@@ -97,4 +97,21 @@ test "a save that can't be read starts the story from the beginning" {
   tab.store(:local, "family", `{"decisions":[{"cook":"nobody"}]}`)
   tab.reload()
   expect tab.is_visible("Bury the pot")
+}
+
+fn bottom_of(tab: BrowserTab, target: Str) -> F64 {
+  box = tab.bounding_box(target)
+  box.y + box.height
+}
+
+test "on a short screen the page keeps up with each choice, and the next turn begins at the top" {
+  set_time_limit(120s)
+  tab = open_with(sample_game()[..2])
+  tab.resize(1100, 620)
+  click_each(tab, ["Saccharin", "A low oven"])
+  expect becomes_true(5s, () => bottom_of(tab, css("#loaf")) <= 620.0)
+  tab.click("Heat: the reason")
+  expect becomes_true(5s, () => bottom_of(tab, "Hand it down") <= 620.0)
+  tab.click("Hand it down")
+  expect becomes_true(5s, () => tab.bounding_box(css(".postcard")).y >= 0.0)
 }

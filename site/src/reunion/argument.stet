@@ -45,9 +45,9 @@ fn fault(mine: Loaf, theirs: Loaf) -> Text {
   // A step of sweetness is as noticeable as six of anything else.
   gaps: List<(Int, Text, Text)> = [
     (theirs.darkness - mine.darkness, "is too dark", "is too pale"),
-    (theirs.rise - mine.rise, "is all air", "has hardly risen"),
-    (theirs.moisture - mine.moisture, "is soggy", "is dry"),
-    ((theirs.sweetness - mine.sweetness) * 6, "is practically cake", "isn't sweet enough"),
+    (theirs.rise - mine.rise, "is too fluffy", "is too dense"),
+    (theirs.moisture - mine.moisture, "is too damp", "is too dry"),
+    ((theirs.sweetness - mine.sweetness) * 6, "is far too sweet", "isn't sweet enough"),
   ]
   (gap, more, less) = gaps.max_by(it => it.0.abs()) else panic("the list has four items")
   if gap.abs() < 10 { "is close, but something's off" } else if gap > 0 { more } else { less }

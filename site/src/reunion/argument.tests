@@ -26,10 +26,11 @@ test "a complaint is true of the two loaves" {
   expect fault_in([:hot_oven, :all_day], []) == "is burnt"
   expect fault_in([:water], []) == "tastes of soap"
   expect fault_in([:cocoa], []) == "is too dark" and fault_in([], [:cocoa]) == "is too pale"
-  expect fault_in([:unleavened], []) == "has hardly risen"
-    and fault_in([], [:unleavened]) == "is all air"
-  expect fault_in([:low_oven, :loaf_pan], []) == "is dry" and fault_in([:steamer], []) == "is soggy"
-  expect fault_in([:marmalade], []) == "is practically cake"
+  expect fault_in([:unleavened], []) == "is too dense"
+    and fault_in([], [:unleavened]) == "is too fluffy"
+  expect fault_in([:low_oven, :loaf_pan], []) == "is too dry"
+    and fault_in([:steamer], []) == "is too damp"
+  expect fault_in([:marmalade], []) == "is far too sweet"
   expect fault_in([:carton], []) == "is close, but something's off"
 }
 

@@ -23,7 +23,9 @@ pub view Cards(family: Family) {
     selected={@owner}
     on.select={@owner = value}
   >
-    view label(cousin) { "{cousin.called}'s card" }
+    view label(cousin) {
+      <span>"{cousin.called}'s" <span class="wide-only">" card"</span></span>
+    }
   </tabs.Tabs>
   <tabs.Panel id="cards">
     <div class="tracing">
@@ -54,7 +56,9 @@ view Provenance(family: Family, turn: Turn, part: Part) {
       }
     </ol>
     if @line.by == :gudrun {
-      <p class="prose">"It's one of the first eight lines, and nobody has covered it."</p>
+      <p class="prose">
+        "It's one of the first eight lines, and on this card nobody has covered it."
+      </p>
     } else if family.turns.get(@line.by) is some(author) {
       <p class="prose">
         "It covers “{author.knew.card.lines.get(part).way.line}”. The card had no room to say that "
