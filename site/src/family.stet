@@ -39,6 +39,13 @@ pub fn Family.add(edit self, decision: Decision) {
   claim every cook, turn in old @turns { @turns.get(cook) == turn }
   claim if fails { identical(self, old self) } else { @turns.has(decision.cook) }
 
+  // The cook bakes and writes just what was decided.
+  claim if succeeds {
+    @turns.get(decision.cook) is some(turn) and turn.writing == decision.writing and every part: Part {
+      turn.made.get(part).step.way == decision.recipe.get(part)
+    }
+  }
+
   if @turns.has(decision.cook) { fail Refusal.out_of_turn }
   knew = @knowledge_of(decision.cook) else fail Refusal.out_of_turn
   @turns[decision.cook] = take_turn(decision.cook, knew, decision.recipe, decision.writing)
