@@ -41,9 +41,9 @@ pub fn Family.add(edit self, decision: Decision) {
 
   // The cook bakes and writes just what was decided.
   claim if succeeds {
-    @turns.get(decision.cook) is some(turn) and turn.writing == decision.writing and every part: Part {
-      turn.made.get(part).step.way == decision.recipe.get(part)
-    }
+    @turns.get(decision.cook) is some(turn)
+      and turn.writing == decision.writing
+      and every part: Part { turn.made.get(part).step.way == decision.recipe.get(part) }
   }
 
   if @turns.has(decision.cook) { fail Refusal.out_of_turn }

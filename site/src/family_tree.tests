@@ -62,3 +62,11 @@ test "a half-made turn starts again when another tab changes what the cook inher
   click_each(other, ["Start over", "Forget them"])
   expect tab.is_visible("Bury the pot")
 }
+
+test "the slice beside a cook has the color of their own loaf" {
+  tab = open_with(sample_game()[..1])
+
+  // Moss makes the darkness 74, and takes 22 from the saturation.
+  expect tab.attribute(css("[aria-label='Sigga, 1918'] .tiny-slice path"), "fill")
+    == "hsl(25 28% 29%)"
+}

@@ -115,3 +115,34 @@ test "on a short screen the page keeps up with each choice, and the next turn be
   tab.click("Hand it down")
   expect becomes_true(5s, () => tab.bounding_box(css(".postcard")).y >= 0.0)
 }
+
+test "each question is the cook's own, and each note sits under its own line" {
+  tab = open_with(sample_game()[..7])
+  expect tab.texts(css("legend")) == [
+    "Extras The card says one thing, but Joanne remembers another.",
+    "Heat The flat has no oven, no stove and no ground. It has one socket.",
+  ]
+
+  click_each(tab, ["Raisins", "A rice cooker", "Heat: the change"])
+  expect tab.texts(css(".recipe-card li:nth-child(4) .note")) == ["Joanne won't eat it plain."]
+  expect tab.texts(css(".legacy li")) == [
+    "Theo will remember “raisins”, though it isn't on the card.",
+    "Theo will read “a rice cooker”, and take it for the way it's always been.",
+    "Hana won't see that part done, and will never know about “raisins”.",
+    "Hana will read “a rice cooker”, and take it for the way it's always been.",
+  ]
+}
+
+test "a raw loaf is drawn with a wet middle, and a burnt one with a black crust" {
+  tab = open_with(sample_game()[..1])
+  click_each(tab, [
+    "Rye meal", "A pan of steam", "Heat: the change", "Hand it down", "Carol, 1972", "Three hours",
+  ])
+  expect tab.count(css(".risen .raw-middle")) == 1
+
+  click_each(tab, [
+    "Helga, 1946", "A moderate oven", "Hand it down", "Carol, 1972", "A day and a night",
+  ])
+  expect tab.count(css(".risen .raw-middle")) == 0
+  expect tab.attribute(css(".risen .crumb"), "stroke") == "hsl(20 14% 10%)"
+}

@@ -12,7 +12,7 @@ pub view Questions(edit draft: Draft) {
     offered = @draft.offered(part)
     <fieldset class="panel question">
       <legend>
-        <span class="eyebrow">{part.title}</span>
+        <span class="eyebrow">"{part.title} "</span>
         if offered[0].source is :idea(trouble) {
           {predicament(trouble)}
         } else {

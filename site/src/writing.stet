@@ -19,7 +19,7 @@ pub view WritingQuestion(edit draft: Draft, made: Parts<Choice>) {
 
   <fieldset class="panel question">
     <legend>
-      <span class="eyebrow">"The card"</span>
+      <span class="eyebrow">"The card "</span>
       "There's room for one thing. What does {@draft.cook.called} write?"
     </legend>
     <div class="options pairs">

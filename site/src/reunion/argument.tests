@@ -56,3 +56,15 @@ test "the narrator says who is right, if anyone is" {
   expect ruling(:mateo, moss, :wren, teff)
     == "Guðrún did neither. {rye_ships} Wren used teff in 2022, because Sam can't have gluten."
 }
+
+test "cousins who agree on one of Guðrún's own steps are told that they're right" {
+  exchange = agreement(Alliance {
+    step: Step { way: :overnight, by: :gudrun },
+    members: [:wren, :theo, :hana],
+  })
+
+  expect exchange.remarks[0].text.starts_with(
+    "Well, Theo, Hana and I agree that she gave it twelve hours."
+  )
+  expect exchange.aside == "For once, it is."
+}

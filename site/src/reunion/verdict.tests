@@ -1,6 +1,7 @@
 import test_tabs { css }
 import ../helpers { guests_of, random_game, sample_game }
 import ../playing { click_each, open_with }
+import ../tasting { taste }
 
 test "the first loaf is shown after a verdict, with how near each cousin came" with test_tabs {
   tab = open_with(sample_game())
@@ -46,4 +47,12 @@ test "every feat can be done, and none is done by every family" {
   for feat in Feat.all {
     expect 0 < games.count(guests => feat.is_done(guests)) < games.size
   }
+}
+
+test "a disaster takes both a raw loaf and a burnt one" (seed: u64) {
+  guests = guests_of(random_game(seed))
+  tastings = guests.map(guest => taste(guest.recipe()))
+  expect Feat.disaster.is_done(guests)
+    == (tastings.any(it => it.color == "Charred black")
+      and tastings.any(it => it.texture.starts_with("Raw")))
 }
