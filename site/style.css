@@ -39,8 +39,24 @@ h1, h2, h3 { font-family: var(--font-heading); font-weight: 600; letter-spacing:
 }
 
 .question { display: block; min-width: 0; }
-.question legend { float: left; display: grid; gap: 0.1rem; width: 100%; margin: 0 0 0.7rem; padding: 0; font: 1.15rem/1.35 var(--font-heading); }
-.options { clear: both; display: grid; grid-template-columns: repeat(auto-fit, minmax(10.5rem, 1fr)); gap: 0.55rem; }
+
+.question legend {
+  float: left;
+  display: grid;
+  gap: 0.1rem;
+  width: 100%;
+  margin: 0 0 0.7rem;
+  padding: 0;
+  font: 1.15rem/1.35 var(--font-heading);
+}
+
+.options {
+  clear: both;
+  display: grid;
+  grid-template-columns: repeat(auto-fit, minmax(10.5rem, 1fr));
+  gap: 0.55rem;
+}
+
 .options.pairs { grid-template-columns: repeat(auto-fit, minmax(max(13rem, 40%), 1fr)); }
 
 .chapter {
@@ -60,7 +76,11 @@ h1, h2, h3 { font-family: var(--font-heading); font-weight: 600; letter-spacing:
 button.onward { height: auto; padding: 0.75rem 1.4rem; font-size: 1.05rem; white-space: normal; }
 
 @media (prefers-reduced-motion: reduce) {
-  *, ::before, ::after { animation: none !important; transition: none !important; scroll-behavior: auto !important; }
+  *, ::before, ::after {
+    animation: none !important;
+    transition: none !important;
+    scroll-behavior: auto !important;
+  }
 }
 
 .comparison { --row-background: var(--sheet); }

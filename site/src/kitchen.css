@@ -17,7 +17,15 @@ aside { position: sticky; top: 1rem; display: grid; gap: 0.6rem; }
 
 .work { display: grid; gap: 0.9rem; }
 .work > section { padding-block: 0.25rem 0.75rem; scroll-margin-bottom: 5.5rem; }
-footer { scroll-margin-bottom: 1.5rem; display: flex; flex-wrap: wrap; align-items: center; justify-content: end; gap: 0.75rem 1.25rem; }
+
+footer {
+  scroll-margin-bottom: 1.5rem;
+  display: flex;
+  flex-wrap: wrap;
+  align-items: center;
+  justify-content: end;
+  gap: 0.75rem 1.25rem;
+}
 
 .waiting {
   padding: 3.5rem 1rem;

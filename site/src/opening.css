@@ -1,8 +1,28 @@
-.hero { position: relative; display: grid; min-height: 100dvh; background: #232a4d; color: #fff7e8; }
+.hero {
+  position: relative;
+  display: grid;
+  min-height: 100dvh;
+  background: #232a4d;
+  color: #fff7e8;
+}
+
 .backdrop { position: absolute; inset: 0; }
-.words { position: relative; max-width: 38rem; padding: clamp(1.5rem, 9vh, 6rem) 0 0 clamp(1.25rem, 6vw, 6rem); }
+
+.words {
+  position: relative;
+  max-width: 38rem;
+  padding: clamp(1.5rem, 9vh, 6rem) 0 0 clamp(1.25rem, 6vw, 6rem);
+}
+
 .words .eyebrow { color: #f3cf9b; }
-h1 { margin: 0.5rem 0 1rem; font-size: clamp(2.3rem, 5vw, 4rem); line-height: 1.03; color: inherit; }
+
+h1 {
+  margin: 0.5rem 0 1rem;
+  font-size: clamp(2.3rem, 5vw, 4rem);
+  line-height: 1.03;
+  color: inherit;
+}
+
 .words .prose { margin-bottom: 1.5rem; font-size: 1.3rem; text-shadow: 0 1px 8px #141830; }
 .words button { border: 0; background: #ffd98f; color: #35200c; font-weight: 600; }
 .hours { font-style: italic; }

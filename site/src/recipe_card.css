@@ -11,10 +11,26 @@
   rotate: -0.7deg;
 }
 
-.title { margin: 0; padding: 0 0.4rem 0.3rem; border-bottom: 3px double #b5533c99; font-size: 1.5rem; }
+.title {
+  margin: 0;
+  padding: 0 0.4rem 0.3rem;
+  border-bottom: 3px double #b5533c99;
+  font-size: 1.5rem;
+}
+
 ol { margin: 0; padding: 0; list-style: none; }
 li { margin: 0; padding: 0.2rem 0; border-bottom: 1px solid #7d9cb655; }
-button { display: block; width: 100%; padding: 0.1rem; border-radius: 4px; font: inherit; color: inherit; text-align: left; }
+
+button {
+  display: block;
+  width: 100%;
+  padding: 0.1rem;
+  border-radius: 4px;
+  font: inherit;
+  color: inherit;
+  text-align: left;
+}
+
 button:hover { background: #f3d58a66; }
 button[aria-pressed="true"] { background: #f3c95f99; box-shadow: -4px 0 0 var(--rust); }
 .line { display: inline-block; padding: 0.14rem 0.4rem; }
@@ -22,11 +38,38 @@ button[aria-pressed="true"] { background: #f3c95f99; box-shadow: -4px 0 0 var(--
 .line:not(.hand-1) { box-shadow: 0 1px 2px #3b260f66; animation: paste 0.35s ease-out; }
 .hand-2 { background: #e2cc9f; color: #38342f; rotate: 0.7deg; }
 .hand-3 { background: #fffef8; color: #1d3f8f; rotate: -0.6deg; }
-.hand-4 { background: #efe2a9; color: #222; font: 0.86rem/1.5 "Courier New", "Liberation Mono", monospace; rotate: 0.5deg; }
-.hand-5 { background: #23443a; color: #fff; font: 600 0.74rem/1.7 var(--font-sans); text-transform: uppercase; letter-spacing: 0.05em; }
-.hand-6 { background: #ffc9d4; color: #4a1240; font: 500 0.95rem/1.4 var(--font-sans); rotate: -1deg; }
 
-.note { display: block; padding: 0 0.3rem 0.1rem 1.5rem; font-size: 0.88rem; text-align: right; rotate: -1deg; animation: paste 0.35s ease-out; }
+.hand-4 {
+  background: #efe2a9;
+  color: #222;
+  font: 0.86rem/1.5 "Courier New", "Liberation Mono", monospace;
+  rotate: 0.5deg;
+}
+
+.hand-5 {
+  background: #23443a;
+  color: #fff;
+  font: 600 0.74rem/1.7 var(--font-sans);
+  text-transform: uppercase;
+  letter-spacing: 0.05em;
+}
+
+.hand-6 {
+  background: #ffc9d4;
+  color: #4a1240;
+  font: 500 0.95rem/1.4 var(--font-sans);
+  rotate: -1deg;
+}
+
+.note {
+  display: block;
+  padding: 0 0.3rem 0.1rem 1.5rem;
+  font-size: 0.88rem;
+  text-align: right;
+  rotate: -1deg;
+  animation: paste 0.35s ease-out;
+}
+
 .note::before { content: "↖ " / ""; }
 .ink-2 { color: #4d4944; }
 .ink-3 { color: #1d3f8f; }

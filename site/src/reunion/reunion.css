@@ -4,7 +4,13 @@ h1 { margin: 0.1rem 0 0.35rem; font-size: 2.4rem; }
 section { display: grid; grid-template-columns: minmax(0, 1fr); gap: 0.9rem; }
 h2 { font-size: 1.6rem; }
 
-.spread { display: grid; grid-template-columns: repeat(4, 1fr); overflow: hidden; border-radius: 16px; background: #d3e3e6; }
+.spread {
+  display: grid;
+  grid-template-columns: repeat(4, 1fr);
+  overflow: hidden;
+  border-radius: 16px;
+  background: #d3e3e6;
+}
 
 /* Each place has its own stretch of the checked tablecloth, so that the table can wrap on a phone. */
 figure {
@@ -17,7 +23,14 @@ figure {
     linear-gradient(#fffaf0, #fffaf0) bottom / 100% 34% no-repeat;
 }
 
-figcaption { --portrait-size: 5rem; display: grid; justify-items: center; font: 0.95rem/1.25 var(--font-heading); color: #43525a; }
+figcaption {
+  --portrait-size: 5rem;
+  display: grid;
+  justify-items: center;
+  font: 0.95rem/1.25 var(--font-heading);
+  color: #43525a;
+}
+
 figcaption strong { margin-top: 0.4rem; font-size: 1.25rem; color: var(--ink); }
 
 @media (max-width: 760px) {

@@ -1,4 +1,12 @@
-.talk { display: grid; gap: 1.9rem; width: min(100%, 48rem); margin: 0 auto; padding: 0; list-style: none; }
+.talk {
+  display: grid;
+  gap: 1.9rem;
+  width: min(100%, 48rem);
+  margin: 0 auto;
+  padding: 0;
+  list-style: none;
+}
+
 li { display: grid; gap: 0.55rem; margin: 0; }
 .remark { display: flex; align-items: end; gap: 0.7rem; margin-right: 12%; }
 .reply { flex-direction: row-reverse; margin: 0 0 0 12%; }
