@@ -3,7 +3,7 @@ import random
 
 pub type Hour = dusk | night | morning
 
-const stars: List<(Int, Int)> = scattered(70, 1200, 280, 3)
+const stars: List<(Int, Int)> = scattered(50, 600, 280, 3)
 const pebbles: List<(Int, Int)> = scattered(130, 1200, 140, 8)
 
 fn scattered(count: Int, width: Int, height: Int, seed: u64) -> List<(Int, Int)> {
@@ -24,6 +24,10 @@ pub view HotSpring(hour: Hour) {
       <linearGradient id="spring-sky" x2="0" y2="1">
         <stop class="zenith" offset="0.25"/><stop class="horizon" offset="1"/>
       </linearGradient>
+      <linearGradient id="spring-aurora" x1="0.35" x2="0.6" y2="1">
+        <stop offset="0.25" stop-color="#a37bf0" stop-opacity="0.1"/>
+        <stop offset="0.85" stop-color="#54e8a8"/>
+      </linearGradient>
       <radialGradient id="spring-heat">
         <stop offset="0" stop-color="#ff9a3c" stop-opacity="0.9"/>
         <stop offset="1" stop-color="#c8401a" stop-opacity="0"/>
@@ -41,12 +45,14 @@ pub view HotSpring(hour: Hour) {
 
 view Sky() {
   <rect width="1200" height="420" fill="url(#spring-sky)"/>
-  <g class="stars" fill="#fff">
+
+  // The stars keep to the right, away from the title.
+  <g class="stars" fill="#fff" transform="translate(600 0)">
     for i, (x, y) in stars key i { <circle cx={x} cy={y} r={0.6 + F64(i % 3) * 0.35}/> }
   </g>
-  <g class="aurora" fill="none" stroke-linecap="round" filter="url(#spring-haze)">
-    <path d="M560 220C700 90 800 230 930 130S1130 110 1230 40" stroke="#54e8a8" stroke-width="34"/>
-    <path d="M640 140C760 50 860 150 980 70" stroke="#a37bf0" stroke-width="16"/>
+  <g class="aurora" fill="url(#spring-aurora)" filter="url(#spring-haze)">
+    <path d="M620 215C740 170 820 250 940 180S1130 170 1230 100V-10C1120 60 1040 10 930 80S740 110 620 215Z"/>
+    <path d="M660 100C760 90 860 130 1000 50L980-20C860 40 780 20 660 100Z" opacity="0.6"/>
   </g>
   <circle class="sun" cx="850" cy="330" r="34" fill="#ffe3a0"/>
 }

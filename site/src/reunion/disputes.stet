@@ -43,7 +43,8 @@ fn quarrels_open_to(guests: [Turn], accuser: Size) -> List<Dispute> {
   all.filter(dispute => is_sincere(guests, dispute))
 }
 
-// The best quarrel has a new subject and a new target, and both sides are sure, and one is wrong.
+// The narrator's favorite quarrel has a new subject, a new target who is just as sure, and an
+// accuser who is wrong.
 fn interest(guests: [Turn], dispute: Dispute, earlier: [Dispute]) -> (Bool, Bool, Bool, Bool) {
   (
     earlier.all(other => other.part != dispute.part),
