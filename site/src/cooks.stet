@@ -5,6 +5,13 @@ import ./recipe { Part, Way }
 pub type Watched = everything | bowl | fire | nothing
 
 pub fn Watched.includes(self, part: Part) -> Bool {
+  // Whatever goes into the dough is seen at the bowl, and how it's cooked is seen at the fire.
+  claim if part is :flour | :sweet | :leaven | :extra | :liquid {
+    result == (self is :everything | :bowl)
+  } else {
+    result == (self is :everything | :fire)
+  }
+
   match self {
     :everything => true
     :bowl => part.is_at_bowl

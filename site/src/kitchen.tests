@@ -1,6 +1,8 @@
 import test_tabs { BrowserTab, becomes_true, css, open_tab, wait }
+import ./cooks { Cook }
 import ./helpers { sample_game }
 import ./playing { click_each, heading, open_with }
+import ./story
 
 with test_tabs
 
@@ -54,6 +56,25 @@ test "the child who watched can follow her memory, and the one who didn't can't"
   click_each(tab, ["Iceland moss", "Heat: the change", "Hand it down"])
   expect heading(tab) == "Einar, Hull, 1949"
   expect not tab.has_text(css("main"), "moss")
+}
+
+test "each kitchen tells its own cook's childhood, and only the memories that the card lacks" {
+  tab = open_with(sample_game())
+  remembered = Cook.all[1..].flat_map(cook => {
+    tab.click("{cook.called}, {cook.year}")
+    expect tab.texts(css(".memory p"))[0] == story.childhood(cook)
+    tab.texts(css(".seen strong")).map(way => "{cook.called}: {way}")
+  })
+
+  expect remembered == [
+    "Helga: Iceland moss",
+    "Carol: Iceland moss",
+    "Kristin: Iceland moss",
+    "Joanne: raisins",
+    "Wren: Iceland moss",
+    "Theo: raisins",
+    "Hana: a rice cooker",
+  ]
 }
 
 test "changing the loaf after choosing what to write changes what's written" {
