@@ -1,7 +1,7 @@
 // The words of the family's story. None of them changes what a cook can do.
 import ./card { Note, Step }
-import ./cooks { Cook, Trouble, trouble_with }
-import ./recipe { Way }
+import ./cooks { Cook, Trouble, reunion_year, trouble_with }
+import ./recipe { Part, Way }
 
 // A reason, as it's squeezed into the margin.
 pub fn margin_text(note: Note) -> Text {
@@ -140,4 +140,13 @@ pub table ending(trouble: Trouble) -> (Int, Str)? {
   :weaning                => (2025, "The baby discovered cake")
   :no_kitchen             => (2025, "The summer job ended")
   :cold_ground or :celiac => none
+}
+
+// No trouble ends before it began or after the reunion, where its age is worked out.
+claim every cook: Cook {
+  every part: Part {
+    if trouble_with(cook, part) is some(trouble) and ending(trouble) is some((year, _)) {
+      cook.year <= year < reunion_year
+    }
+  }
 }
