@@ -38,10 +38,22 @@ pub spec fn is_fair(cook: Cook, knew: Knowledge, part: Part, choice: Choice) -> 
   choice.step.way.part == part and cook.can_use(choice.step.way) and match choice.source {
     :card => choice.step == knew.card.lines.get(part)
     :memory => knew.memory.get(part) == some(choice.step)
+      and choice.step.way != knew.card.lines.get(part).way
     :idea(trouble) => choice.step.by == cook
       and is_stuck(cook, knew, part)
       and trouble_with(cook, part) == some(trouble)
       and trouble.ideas.has(choice.step.way)
+  }
+}
+
+// Whether a cook may use this way: any idea of their trouble's if they're stuck, and otherwise any
+// way that they know and that works.
+pub spec fn may_use(cook: Cook, knew: Knowledge, way: Way) -> Bool {
+  if is_stuck(cook, knew, way.part) {
+    trouble_with(cook, way.part) is some(trouble) and trouble.ideas.has(way)
+  } else {
+    cook.can_use(way)
+      and (way == knew.card.lines.get(way.part).way or some(way) == knew.memory.get(way.part)?.way)
   }
 }
 
@@ -57,6 +69,17 @@ pub fn choices(cook: Cook, knew: Knowledge, part: Part) -> List<Choice> {
       result.any(choice => choice.step.way == way)
     }
   }
+
+  // A cook who is stuck is offered every idea, and no way is offered twice.
+  claim every way: Way {
+    result.any(choice => choice.step.way == way) == (way.part == part and may_use(cook, knew, way))
+  }
+
+  claim every later in 0..result.size {
+    every earlier in 0..later { result[earlier].step.way != result[later].step.way }
+  }
+
+  claim never panics
 
   var known = List<Choice>()
   written = knew.card.lines.get(part)

@@ -1,5 +1,5 @@
 // The thirteen cooks, and the troubles that each one has in the kitchen.
-import ./recipe { Part, Way }
+import ./recipe { Part, Way, first_recipe }
 
 // Which half of the work a child was there to see.
 pub type Watched = everything | bowl | fire | nothing
@@ -97,6 +97,13 @@ pub table trouble_with(cook: Cook, part: Part) -> Trouble? {
   :gudrun or :sigga | _       => none
   _                 | :heat   => :cold_ground
   _                 | _       => none
+}
+
+// Each way is either Guðrún's or somebody's idea, so none is out of the player's reach.
+claim every way: Way {
+  (way != first_recipe.get(way.part)) == any cook: Cook {
+    trouble_with(cook, way.part) is some(trouble) and trouble.ideas.has(way)
+  }
 }
 
 pub fn Cook.can_use(self, way: Way) -> Bool {

@@ -3,7 +3,7 @@ import json { Json }
 import ./card { Knowledge, Step, first_card }
 import ./cooks { Cook }
 import ./recipe { Part, Recipe }
-import ./turn { Refusal, Turn, Writing, first_turn, take_turn }
+import ./turn { Refusal, Turn, Writing, first_turn, is_allowed, take_turn }
 
 // What the player chose for one cook. These are all that's saved, and the rest is worked out again.
 pub data Decision is Json { cook: Cook, recipe: Recipe, writing: Writing }
@@ -30,6 +30,9 @@ pub fn Family.new() -> Family {
 
 // Returns none until the cook's parent has baked.
 pub fn Family.knowledge_of(self, cook: Cook) -> Knowledge? {
+  claim (result is not none) == (cook.parent is some(elder) and @turns.has(elder))
+  claim if @turns.get(cook) is some(turn) and cook != :gudrun { result == turn.knew }
+
   parent = try @turns.get(try cook.parent)
   parent.hand_down(cook)
 }
@@ -38,6 +41,12 @@ pub fn Family.add(edit self, decision: Decision) {
   // Nobody else's turn ever changes.
   claim every cook, turn in old @turns { @turns.get(cook) == turn }
   claim if fails { identical(self, old self) } else { @turns.has(decision.cook) }
+
+  // A fair decision is accepted, once the cook's parent has baked and if the cook hasn't.
+  claim succeeds
+    == (not (old @turns).has(decision.cook)
+      and (old self).knowledge_of(decision.cook) is some(knew)
+      and is_allowed(decision.cook, knew, decision.recipe, decision.writing))
 
   // The cook bakes and writes just what was decided.
   claim if succeeds {

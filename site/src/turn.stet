@@ -1,6 +1,8 @@
 // One cook's turn: what they knew, what they baked, and the card that they left.
 import json { Json }
-import ./card { Card, Choice, Knowledge, Note, Step, choices, first_card, is_fair }
+import ./card {
+  Card, Choice, Knowledge, Note, Step, choices, first_card, is_fair, is_stuck, may_use,
+}
 import ./cooks { Cook }
 import ./recipe { Part, Parts, Recipe, Way, parts_from }
 
@@ -52,7 +54,18 @@ pub fn first_turn() -> Turn {
   }
 }
 
+// Whether the rules let a cook bake this and write that. They may write the change or the reason
+// for any part in which they were stuck, and write nothing only if there was none.
+pub spec fn is_allowed(cook: Cook, knew: Knowledge, recipe: Recipe, writing: Writing) -> Bool {
+  (every part: Part { may_use(cook, knew, recipe.get(part)) }) and match writing {
+    :change(part) | :reason(part) => is_stuck(cook, knew, part)
+    :nothing => every part: Part { not is_stuck(cook, knew, part) }
+  }
+}
+
 pub fn take_turn(cook: Cook, knew: Knowledge, recipe: Recipe, writing: Writing) -> Turn {
+  claim succeeds == is_allowed(cook, knew, recipe, writing)
+  claim never panics
   claim if succeeds {
     result.cook == cook and result.knew == knew and result.writing == writing
   }
@@ -67,6 +80,7 @@ pub fn take_turn(cook: Cook, knew: Knowledge, recipe: Recipe, writing: Writing) 
 }
 
 fn choice_of(cook: Cook, knew: Knowledge, way: Way) -> Choice {
+  claim succeeds == may_use(cook, knew, way)
   claim if succeeds {
     result.step.way == way and is_fair(cook, knew, way.part, result)
   }
@@ -77,6 +91,13 @@ fn choice_of(cook: Cook, knew: Knowledge, way: Way) -> Choice {
 
 // What a cook who made these choices could write.
 pub fn writings(made: Parts<Choice>) -> List<Writing> {
+  claim every part: Part {
+    result.has(:change(part)) == (made.get(part).source is :idea(_))
+      and result.has(:reason(part)) == (made.get(part).source is :idea(_))
+  }
+
+  claim result.has(:nothing) == every part: Part { made.get(part).source is not :idea(_) }
+
   changed = Part.all.filter(part => made.get(part).source is :idea(_))
   if changed.is_empty() {
     [:nothing]
