@@ -1,6 +1,6 @@
 import test_tabs { BrowserTab, becomes_true, css, open_tab, wait }
 import ./cooks { Cook }
-import ./helpers { sample_game }
+import ./helpers { recipe_with, sample_game }
 import ./playing { click_each, heading, open_with }
 import ./story
 
@@ -77,6 +77,36 @@ test "each kitchen tells its own cook's childhood, and only the memories that th
   ]
 }
 
+test "each kitchen offers all of its cook's ways, and the change and the reason for each idea" {
+  tab = open_with(sample_game())
+  offered = Cook.all[1..].map(cook => {
+    tab.click("{cook.called}, {cook.year}")
+    tab.texts(css(".option strong")).join(", ")
+  })
+
+  expect offered == [
+    "Iceland moss, White flour, Mashed potato, Flour: the change, Flour: the reason",
+    "Rye meal, Iceland moss, A low oven, A moderate oven, A pan of steam, "
+      + "Heat: the change, Heat: the reason",
+    "Black treacle, Grated carrot, Saccharin, A low oven, A moderate oven, A pan of steam, "
+      + "Sweetening: the change, Sweetening: the reason, Heat: the change, Heat: the reason",
+    "Rye meal, Iceland moss, Three hours, Seven hours, A day and a night, "
+      + "Time: the change, Time: the reason",
+    "Raisins, Cocoa, Marmalade, A low oven, A moderate oven, A pan of steam, "
+      + "Extras: the change, Extras: the reason, Heat: the change, Heat: the reason",
+    "A coffee can, An open loaf pan, A milk carton, Vessel: the change, Vessel: the reason",
+    "Rye meal, Iceland moss, Tap water, Cold coffee, Apple juice, "
+      + "Liquid: the change, Liquid: the reason",
+    "Only salt, Raisins, A rice cooker, A slow cooker, A toaster oven, "
+      + "Heat: the change, Heat: the reason",
+    "Sourdough, Egg whites, No leaven, Leaven: the change, Leaven: the reason",
+    "Buckwheat, Teff, Cornmeal, Flour: the change, Flour: the reason",
+    "Only salt, Raisins, Dates, Banana, No sweetening, A low oven, A moderate oven, A pan of steam, "
+      + "Sweetening: the change, Sweetening: the reason, Heat: the change, Heat: the reason",
+    "",
+  ]
+}
+
 test "changing the loaf after choosing what to write changes what's written" {
   tab = open_with(sample_game()[..2])
   click_each(tab, [
@@ -104,6 +134,15 @@ test "Hana buries her loaf if the card still says to" {
   expect tab.attribute(css(".postcard"), "aria-label") == "A postcard of Hveragerði"
   expect tab.has_text(css(".settled"), "borrow a spade") and tab.count(css(".option")) == 0
   expect tab.is_visible("Pack it for the reunion")
+}
+
+test "Hana has to improvise indoors once the hot ground has been covered" {
+  var game = sample_game()[..11].list()
+  game[7].writing = :change(:heat)
+  game[10].recipe = recipe_with([:banana, :raisins, :rice_cooker])
+  tab = open_with(game)
+  expect tab.count(css(".settled")) == 0
+  expect tab.texts(css(".option strong")) == ["The greenhouse pipes", "The lab's water bath"]
 }
 
 test "finished turns outlast a reload, and a half-made one starts again" {

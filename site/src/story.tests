@@ -153,3 +153,7 @@ test unusable {
   :theo    => [:sugar, :treacle, :carrot, :saccharin]
   :hana    => [:low_oven, :hot_oven, :steamer, :rice_cooker, :slow_cooker, :toaster_oven]
 }
+
+test "every idea on offer has its inspiration" (trouble: Trouble) {
+  expect trouble.ideas.all(way => not inspiration(way).is_empty())
+}

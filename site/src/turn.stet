@@ -98,6 +98,9 @@ pub fn writings(made: Parts<Choice>) -> List<Writing> {
 
   claim result.has(:nothing) == every part: Part { made.get(part).source is not :idea(_) }
 
+  // The player is only spared the question if there's nothing to write.
+  claim (result.size == 1) == result.has(:nothing)
+
   changed = Part.all.filter(part => made.get(part).source is :idea(_))
   if changed.is_empty() {
     [:nothing]
