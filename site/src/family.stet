@@ -80,8 +80,25 @@ pub fn Family.next_cook(self) -> Cook? { Cook.all.first_where(cook => not @turns
 
 // The turns from the one in which a step began, down to this cook's.
 pub fn Family.trace(self, cook: Cook, step: Step) -> List<Turn> {
-  line = Cook.all.filter(other => cook.comes_from(other) and other.comes_from(step.by))
-  line.filter_map(other => @turns.get(other))
+  claim every turn in result {
+    @turns.get(turn.cook) == turn and cook.comes_from(turn.cook) and turn.cook.comes_from(step.by)
+  }
+
+  claim if not cook.comes_from(step.by) { result.is_empty() }
+
+  // It runs from parent to child, and leaves nobody out.
+  claim if @turns.has(cook) and cook.comes_from(step.by) {
+    result.first()?.cook == step.by
+      and result.last()?.cook == cook
+      and every i in 1..result.size { result[i].cook.parent == result[i - 1].cook }
+  }
+
+  decreases cook.generation
+
+  if not cook.comes_from(step.by) { return [] }
+  var hands: List<Turn> = if cook.parent is some(parent) { @trace(parent, step) } else { [] }
+  if @turns.get(cook) is some(turn) { hands.push(turn) }
+  hands
 }
 
 // Every line on every card traces to one person, and so to one year. That person is the cook or a
@@ -102,6 +119,20 @@ pub proof fn every_line_traces(family: Family, cook: Cook, part: Part) {
   decreases cook.generation
 
   if cook.parent is some(parent) { every_line_traces(family, parent, part) }
+}
+
+// The hands that the page shows for a line are those that it really passed through: first its
+// author's, last the owner's, and each of them left that same line on their card.
+pub proof fn the_trace_is_true(family: Family, cook: Cook, part: Part) {
+  require family.turns.has(cook)
+
+  spec line = family.turns[cook].card.lines.get(part)
+  spec hands = family.trace(cook, line)
+
+  claim hands.first()?.cook == line.by and hands.last()?.cook == cook
+  claim every turn in hands { turn.card.lines.get(part) == line }
+
+  every_line_traces(family, cook, part)
 }
 
 spec fn wrote(family: Family, author: Cook, part: Part, line: Step) -> Bool {
