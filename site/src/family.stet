@@ -1,15 +1,19 @@
 // The turns that have been taken so far, and how each one follows from its parent's.
 import json { Json }
-import ./card { Knowledge, Step, first_card }
-import ./cooks { Cook }
+import ./card { Knowledge, Note, Step, first_card, is_fair }
+import ./cooks { Cook, trouble_with }
 import ./recipe { Part, Recipe }
 import ./turn { Refusal, Turn, Writing, first_turn, is_allowed, take_turn }
+
+part history
 
 // What the player chose for one cook. These are all that's saved, and the rest is worked out again.
 pub data Decision is Json { cook: Cook, recipe: Recipe, writing: Writing }
 
 pub type Family { pub readonly turns: Map<Cook, Turn> }
-  claim @turns.get(:gudrun) is some(first) and first.card == first_card()
+  claim @turns.get(:gudrun) is some(first)
+    and first.card == first_card()
+    and every part: Part { first.made.get(part).step == first.card.lines.get(part) }
   claim every cook, turn in @turns { turn.cook == cook }
 
   // A cook knows their parent's card, and the parts that they watched their parent do. That's all.
@@ -99,54 +103,4 @@ pub fn Family.trace(self, cook: Cook, step: Step) -> List<Turn> {
   var hands: List<Turn> = if cook.parent is some(parent) { @trace(parent, step) } else { [] }
   if @turns.get(cook) is some(turn) { hands.push(turn) }
   hands
-}
-
-// Every line on every card traces to one person, and so to one year. That person is the cook or a
-// direct ancestor, wrote the line, and really baked it. Nobody in between wrote over it.
-pub proof fn every_line_traces(family: Family, cook: Cook, part: Part) {
-  require family.turns.has(cook)
-
-  spec line = family.turns[cook].card.lines.get(part)
-
-  claim cook.comes_from(line.by) and line.by.year <= cook.year
-  claim line == first_card().lines.get(part) or wrote(family, line.by, part, line)
-  claim every heir: Cook {
-    if cook.comes_from(heir) and heir.comes_from(line.by) {
-      family.turns.get(heir) is some(turn) and turn.card.lines.get(part) == line
-    }
-  }
-
-  decreases cook.generation
-
-  if cook.parent is some(parent) { every_line_traces(family, parent, part) }
-}
-
-// The hands that the page shows for a line are those that it really passed through: first its
-// author's, last the owner's, and each of them left that same line on their card.
-pub proof fn the_trace_is_true(family: Family, cook: Cook, part: Part) {
-  require family.turns.has(cook)
-
-  spec line = family.turns[cook].card.lines.get(part)
-  spec hands = family.trace(cook, line)
-
-  claim hands.first()?.cook == line.by and hands.last()?.cook == cook
-  claim every turn in hands { turn.card.lines.get(part) == line }
-
-  every_line_traces(family, cook, part)
-}
-
-spec fn wrote(family: Family, author: Cook, part: Part, line: Step) -> Bool {
-  family.turns.get(author) is some(turn)
-    and turn.writing == :change(part)
-    and turn.made.get(part).step == line
-    and turn.made.get(part).source is :idea(_)
-}
-
-// Once Guðrún's way is on neither the card nor in memory, no cook can stumble on it again.
-pub proof fn what_is_lost_stays_lost(turn: Turn, part: Part) {
-  spec first = first_card().lines.get(part).way
-
-  claim if turn.made.get(part).step.way == first {
-    turn.knew.card.lines.get(part).way == first or turn.knew.memory.get(part)?.way == first
-  }
 }
