@@ -1,6 +1,8 @@
 import test_tabs { css }
-import ../helpers { sample_game }
+import ../family { Decision }
+import ../helpers { random_game, sample_game }
 import ../playing { click_each, open_with }
+import ../recipe { first_recipe }
 
 with test_tabs
 
@@ -42,4 +44,51 @@ test "a reason that hasn't ended isn't said to have" {
   tab = open_with(sample_game())
   expect tab.texts(css(".provenance h3")) == ["Helga wrote this in Winnipeg, in 1946."]
   expect tab.is_visible("That's still so.")
+}
+
+// The decisions of a cook and their ancestors, latest first. The test below works from these alone.
+fn ancestry(game: [Decision], cook: Cook) -> List<Decision> {
+  parent = cook.parent else return [Decision { cook, recipe: first_recipe, writing: :nothing }]
+  game.filter(decision => decision.cook == cook) + ancestry(game, parent)
+}
+
+// A habit began with the latest cook who didn't get it by watching their parent.
+fn beginner(elders: [Decision], part: Part) -> Cook {
+  [child, parent, ..] = elders else panic("no habit goes back to Guðrún")
+  is_copied =
+    child.cook.watched.includes(part) and child.recipe.get(part) == parent.recipe.get(part)
+  if is_copied { beginner(elders[1..], part) } else { child.cook }
+}
+
+test "every line of every final card shows the author, hands and habit that the decisions gave it" {
+  set_time_limit(120s)
+  game = random_game(each(1, 2, 3))
+  tab = open_with(game)
+  for cousin in cousins {
+    tab.click("{cousin.called}'s card")
+    elders = ancestry(game, cousin)
+    for part in Part.all {
+      written_at = elders.find_where(it => it.writing == :change(part)) else elders.size - 1
+      author = elders[written_at].cook
+      (line, baked) = (elders[written_at].recipe.get(part), elders[0].recipe.get(part))
+      tab.click(line.line)
+      expect tab.texts(css(".provenance h3"))
+        == ["{author.called} wrote this in {author.place}, in {author.year}."]
+      expect tab.texts(css(".chain small"))
+        == elders[..=written_at].reversed().map(it => "{it.cook.year}")
+      if author != :gudrun {
+        expect tab.has_text(css(".provenance"), "because {cause(Step { way: line, by: author })}.")
+      }
+
+      if baked == line {
+        expect tab.count(css(".unwritten")) == 0
+      } else {
+        by = beginner(elders, part)
+        expect tab.texts(css(".unwritten")) == [
+          "But that isn't what {cousin.called} does. “{baked.line}” was never written down. "
+            + "{by.called} began it in {by.year}, because {cause(Step { way: baked, by })}.",
+        ]
+      }
+    }
+  }
 }
