@@ -17,6 +17,12 @@ pub fn first_card() -> Card {
 
 // The reason for a step, if its cook put that on this card.
 pub fn Card.reason_for(self, step: Step) -> Note? {
+  claim if result is some(note) {
+    @notes.has(note) and note.by == step.by and note.trouble.part == step.way.part
+  } else {
+    every note in @notes { note.by != step.by or note.trouble.part != step.way.part }
+  }
+
   @notes.first_where(note => note.by == step.by and note.trouble.part == step.way.part)
 }
 

@@ -58,6 +58,12 @@ test "the child who watched can follow her memory, and the one who didn't can't"
   expect not tab.has_text(css("main"), "moss")
 }
 
+test "a memory is backed by the margin only if the note is about that very step" {
+  var game = sample_game()[..7].list()
+  game[4].writing = :reason(:heat)
+  expect open_with(game).is_visible("It's what Peter did. Nothing on the card says why.")
+}
+
 test "each kitchen tells its own cook's childhood, and only the memories that the card lacks" {
   tab = open_with(sample_game())
   remembered = Cook.all[1..].flat_map(cook => {

@@ -1,13 +1,13 @@
 // Puts the argument into words. A cousin speaks only from their own turn and from the loaves on the
 // table. The asides are the narrator's, who knows where each step began.
-import ../card { Note, Step }
+import ../card { Step }
 import ../cooks { Cook }
 import ../loaf { Loaf, bake }
-import ../recipe { Part, Way }
+import ../recipe { Way }
 import ../story { cause, margin_text }
 import ../turn { Turn }
 import ../words { listed }
-import ./disputes { Alliance, Dispute, alliance, disputes }
+import ./disputes { Alliance, Dispute, Grounds, alliance, disputes, grounds_for }
 
 pub data Remark { speaker: Cook, text: Text }
 pub data Exchange { remarks: List<Remark>, aside: Text }
@@ -28,9 +28,9 @@ fn quarrel(guests: [Turn], dispute: Dispute, round: Size) -> Exchange {
       Remark {
         speaker: accuser.cook,
         text: "{accused.cook.called}, yours {complaint}. And {theirs.way.label}? "
-          + "Grandmother {did(mine.way)}. {evidence(accuser, dispute.part, round)}",
+          + "Grandmother {did(mine.way)}. {evidence(grounds_for(accuser, dispute.part), round)}",
       },
-      Remark { speaker: accused.cook, text: defense(accused, dispute.part, round) },
+      Remark { speaker: accused.cook, text: defense(grounds_for(accused, dispute.part), round) },
     ],
     aside: ruling(accuser.cook, mine, accused.cook, theirs),
   }
@@ -72,24 +72,17 @@ const card_replies: List<Text> = [
   "I can read too",
 ]
 
-fn evidence(guest: Turn, part: Part, round: Size) -> Text {
-  if guest.made.get(part).source == :memory {
-    "I saw it done at home."
-  } else {
-    appeals_to_card[round]
-  }
+fn evidence(grounds: Grounds, round: Size) -> Text {
+  if grounds is :line(_) { appeals_to_card[round] } else { "I saw it done at home." }
 }
 
-fn defense(guest: Turn, part: Part, round: Size) -> Text {
-  choice = guest.made.get(part)
-  match choice.source {
-    :card => "{card_replies[round]}: “{choice.step.way.line}.”"
-    :idea(trouble) =>
-      "I had no choice. {margin_text(Note { trouble, by: guest.cook })} She'd have done the same."
-    :memory => match guest.knew.card.reason_for(choice.step) {
-      some(note) => "That's how we made it at home. There's even a note: “{margin_text(note)}”"
-      none => "It isn't on the card, but I watched it being made, and I trust my eyes."
-    }
+fn defense(grounds: Grounds, round: Size) -> Text {
+  match grounds {
+    :line(way) => "{card_replies[round]}: “{way.line}.”"
+    :own_trouble(note) => "I had no choice. {margin_text(note)} She'd have done the same."
+    :noted_memory(note) =>
+      "That's how we made it at home. There's even a note: “{margin_text(note)}”"
+    :bare_memory => "It isn't on the card, but I watched it being made, and I trust my eyes."
   }
 }
 

@@ -1,4 +1,5 @@
 import ../helpers { guests_of, random_game, recipe_with, sample_game }
+import ../recipe { Part }
 
 test "whatever was chosen, everyone picks a quarrel, and two of them agree on something" (
   seed: u64,
@@ -36,12 +37,54 @@ test "a complaint is true of the two loaves" {
 
 test "a defense gives the grounds that the cousin really has" {
   [_, wren, theo, _] = guests_of(sample_game()) else panic("there are four")
-  expect defense(wren, :liquid, 0) == "Then explain my card: “Wet it with water.”"
-  expect defense(wren, :flour, 0)
+  expect defense(grounds_for(wren, :liquid), 0) == "Then explain my card: “Wet it with water.”"
+  expect defense(grounds_for(wren, :flour), 0)
     == "I had no choice. Sam can't have gluten. She'd have done the same."
-  expect defense(theo, :extra, 0)
+  expect defense(grounds_for(theo, :extra), 0)
     == "That's how we made it at home. There's even a note: “Joanne won't eat it plain.”"
-  expect evidence(theo, :extra, 0) == "I saw it done at home."
+  expect evidence(grounds_for(theo, :extra), 0) == "I saw it done at home."
+}
+
+test "a cousin quotes no note for a habit whose reason was never written" {
+  var game = sample_game()
+  game[4].writing = :reason(:heat)  // Peter's note is about his oven, and not about the raisins.
+  theo = guests_of(game)[2]
+  expect defense(grounds_for(theo, :extra), 0)
+    == "It isn't on the card, but I watched it being made, and I trust my eyes."
+}
+
+// What's written on a cousin's card, as they'd read it out.
+fn readings(guest: Turn) -> List<Text> {
+  Part.all.map(part => "{guest.card.lines.get(part).way.line}.") + guest.card.notes.map(margin_text)
+}
+
+test "a cousin quotes only their own card, and appeals to it only for what it says" (seed: u64) {
+  guests = guests_of(random_game(seed))
+  exchanges = argument(guests)
+  for round, dispute in disputes(guests) {
+    (accuser, accused) = (guests[dispute.accuser], guests[dispute.accused])
+    [charge, reply] = exchanges[round].remarks else panic("a quarrel has two sides")
+    expect charge.speaker == accuser.cook and reply.speaker == accused.cook
+
+    mine = accuser.recipe().get(dispute.part)
+    expect charge.text.contains("Grandmother {did(mine)}.")
+    expect charge.text.ends_with("I saw it done at home.")
+      == (accuser.card.lines.get(dispute.part).way != mine)
+    if reply.text.cut_text("“").1 is some(quoted) {
+      expect readings(accused).any(words => quoted == "{words}”")
+    }
+  }
+}
+
+test "the narrator rules on the two steps that were quarreled over" {
+  exchanges = argument(guests_of(sample_game()))
+  expect exchanges[..4].map(exchange => exchange.aside) == [
+    "Wren has it as Guðrún did. David used a coffee can in 1995, because the movers had lost the pot.",
+    "Mateo has it as Guðrún did. Kristin used tap water in 1998, because her daughter couldn't have milk.",
+    "Hana has it as Guðrún did. Peter used raisins in 1976, because a five-year-old wouldn't eat it.",
+    "Guðrún did neither. Einar used grated carrot in 1949, because sugar was rationed. "
+      + "Theo used banana in 2024, because the baby couldn't have sugar.",
+  ]
 }
 
 test "the narrator says who is right, if anyone is" {

@@ -1,7 +1,7 @@
 // Works out what the cousins argue about.
-import ../card { Step }
-import ../cooks { Cook }
-import ../recipe { Part }
+import ../card { Note, Step }
+import ../cooks { Cook, trouble_with }
+import ../recipe { Part, Way }
 import ../turn { Turn }
 
 // One cousin objects to how another did a part. Both are positions in the list of guests.
@@ -11,8 +11,24 @@ pub data Dispute { accuser: Size, accused: Size, part: Part }
 // really is hers makes no difference, since they can't know.
 pub fn believes_in(guest: Turn, part: Part) -> Bool { guest.made.get(part).source is not :idea(_) }
 
+// Whether a cousin's step reached them on the card or in their memory. It doesn't go by the step's
+// source, as the code does.
+spec fn inherited(guest: Turn, part: Part) -> Bool {
+  step = guest.made.get(part).step
+  step == guest.knew.card.lines.get(part) or some(step) == guest.knew.memory.get(part)
+}
+
+spec fn may_object(accuser: Turn, accused: Turn, part: Part) -> Bool {
+  inherited(accuser, part) and accuser.made.get(part).step.way != accused.made.get(part).step.way
+}
+
 // Nobody objects to what they do themselves, or holds up their own invention as the tradition.
 pub fn is_sincere(guests: [Turn], dispute: Dispute) -> Bool {
+  claim result
+    == (dispute.accuser < guests.size
+      and dispute.accused < guests.size
+      and may_object(guests[dispute.accuser], guests[dispute.accused], dispute.part))
+
   accuser = guests.get(dispute.accuser) else return false
   accused = guests.get(dispute.accused) else return false
   believes_in(accuser, dispute.part)
@@ -23,8 +39,19 @@ pub fn is_sincere(guests: [Turn], dispute: Dispute) -> Bool {
 pub fn disputes(guests: [Turn]) -> List<Dispute> {
   claim every dispute in result { is_sincere(guests, dispute) }
 
+  // Nobody who has something to object to keeps quiet.
+  claim every possible: Dispute {
+    if is_sincere(guests, possible) { result.any(dispute => dispute.accuser == possible.accuser) }
+  }
+
   var picked = List<Dispute>()
   for accuser in 0..guests.size {
+    invariant every possible: Dispute {
+      if is_sincere(guests, possible) and possible.accuser < accuser {
+        picked.any(dispute => dispute.accuser == possible.accuser)
+      }
+    }
+
     best = quarrels_open_to(guests, accuser).max_by(dispute => interest(guests, dispute, picked))
     if best is some(dispute) { picked.push(dispute) }
   }
@@ -33,10 +60,17 @@ pub fn disputes(guests: [Turn]) -> List<Dispute> {
 }
 
 fn quarrels_open_to(guests: [Turn], accuser: Size) -> List<Dispute> {
-  claim every dispute in result { is_sincere(guests, dispute) }
+  claim every dispute in result { is_sincere(guests, dispute) and dispute.accuser == accuser }
+  claim every dispute: Dispute {
+    if is_sincere(guests, dispute) and dispute.accuser == accuser { result.has(dispute) }
+  }
 
   var all = List<Dispute>()
   for accused in 0..guests.size {
+    invariant every dispute: Dispute {
+      all.has(dispute) == (dispute.accuser == accuser and dispute.accused < accused)
+    }
+
     for part in Part.all { all.push(Dispute { accuser, accused, part }) }
   }
 
@@ -54,11 +88,54 @@ fn interest(guests: [Turn], dispute: Dispute, earlier: [Dispute]) -> (Bool, Bool
   )
 }
 
+// All that a cousin can say for one of their steps: a line of their card, a memory with or without
+// a note to back it, or a trouble of their own.
+pub type Grounds = line(Way) | noted_memory(Note) | bare_memory | own_trouble(Note)
+
+pub fn grounds_for(guest: Turn, part: Part) -> Grounds {
+  spec step = guest.made.get(part).step
+  spec is_remembered =
+    guest.knew.memory.get(part) == step and guest.card.lines.get(part).way != step.way
+
+  claim match result {
+    :line(way) => way == step.way and inherited(guest, part) and guest.card.lines.get(part) == step
+    :noted_memory(note) => is_remembered and guest.card.notes.has(note) and explains(note, step)
+    :bare_memory => is_remembered
+      and every note in guest.knew.card.notes { not explains(note, step) }
+    :own_trouble(note) => not inherited(guest, part)
+      and note.by == guest.cook
+      and trouble_with(guest.cook, part) == note.trouble
+  }
+
+  choice = guest.made.get(part)
+  match choice.source {
+    :card => :line(choice.step.way)
+    :idea(trouble) => :own_trouble(Note { trouble, by: guest.cook })
+    :memory => match guest.knew.card.reason_for(choice.step) {
+      some(note) => :noted_memory(note)
+      none => :bare_memory
+    }
+  }
+}
+
+spec fn explains(note: Note, step: Step) -> Bool {
+  note.by == step.by and note.trouble.part == step.way.part
+}
+
 // A step that several cousins inherited, and so are certain of.
 pub data Alliance { step: Step, members: List<Cook> }
 
 // Returns the widest agreement on a workaround, or failing that on a step of Guðrún's.
 pub fn alliance(guests: [Turn]) -> Alliance? {
+  // Nobody is said to agree to a step that they don't take.
+  claim if result is some(found) {
+    found.members.size >= 2 and every member in found.members {
+      any guest in guests {
+        guest.cook == member and guest.made.get(found.step.way.part).step == found.step
+      }
+    }
+  }
+
   steps = guests.flat_map(guest => Part.all.map(part => guest.made.get(part).step))
   steps
     .map(step => Alliance { step, members: followers(guests, step) })
