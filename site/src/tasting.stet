@@ -9,51 +9,113 @@ pub fn taste(recipe: Recipe) -> Tasting {
   loaf = bake(recipe)
   Tasting {
     color: color(loaf),
-    rise: "{height(loaf.rise)}, up {loaf.rise}%",
+    rise: "{height(loaf.rise).words}, up {loaf.rise}%",
     texture: texture(loaf),
     taste: "{capitalized(listed(balance(loaf)))}, with {listed(flavors(recipe, loaf))}",
   }
 }
 
+// The scales on which one loaf can be set against another.
+pub type Scale = color | rise | crumb | sweetness
+
+// How far up a scale the words for a loaf are. Burnt is beyond any color, and raw beyond any crumb.
+pub fn Scale.step(self, loaf: Loaf) -> Int {
+  match self {
+    :color => Int(depth(loaf))
+    :rise => Int(height(loaf.rise))
+    :crumb => Int(crumb(loaf))
+    :sweetness => Int(sweetness(loaf.sweetness))
+  }
+}
+
+// A loaf that's darker, taller, wetter or sweeter is never put lower on that scale.
+pub proof fn the_words_keep_order(less: Loaf, more: Loaf) {
+  claim if less.darkness <= more.darkness and not less.is_burnt {
+    Scale.color.step(less) <= Scale.color.step(more)
+  }
+
+  claim if less.rise <= more.rise { Scale.rise.step(less) <= Scale.rise.step(more) }
+  claim if less.moisture <= more.moisture and not less.is_raw {
+    Scale.crumb.step(less) <= Scale.crumb.step(more)
+  }
+
+  claim if less.sweetness <= more.sweetness {
+    Scale.sweetness.step(less) <= Scale.sweetness.step(more)
+  }
+}
+
 fn color(loaf: Loaf) -> Text {
-  if loaf.is_burnt { return "Charred black" }
+  claim (result == "Charred black") == loaf.is_burnt
+
   lean = if loaf.warmth <= -12 { Lean.gray } else if loaf.warmth >= 12 { :gold } else { :brown }
-  shade(loaf.darkness, lean)
+  shade(depth(loaf), lean)
 }
 
 type Lean = gray | brown | gold
+type Depth = pale | middling | dark | black | charred
 
-table shade(darkness: Int, lean: Lean) -> Str {
-  0..=34  | :gray  => "Putty gray"
-  0..=34  | :brown => "Pale as oatmeal"
-  0..=34  | :gold  => "Straw yellow"
-  35..=57 | :gray  => "Driftwood gray"
-  35..=57 | :brown => "Hazel brown"
-  35..=57 | :gold  => "Amber"
-  58..=79 | :gray  => "Peat brown"
-  58..=79 | :brown => "Chestnut brown"
-  58..=79 | :gold  => "Rust brown"
-  _       | _      => "Nearly black"
+fn depth(loaf: Loaf) -> Depth {
+  if loaf.is_burnt { return :charred }
+  match loaf.darkness {
+    0..=34 => :pale
+    35..=57 => :middling
+    58..=79 => :dark
+    else => :black
+  }
 }
 
-table height(rise: Int) -> Str {
-  0..=19  => "Flat as a brick"
-  20..=44 => "Low and dense"
-  45..=69 => "Well risen"
-  else    => "Tall and springy"
+table shade(depth: Depth, lean: Lean) -> Str {
+  :pale     | :gray  => "Putty gray"
+  :pale     | :brown => "Pale as oatmeal"
+  :pale     | :gold  => "Straw yellow"
+  :middling | :gray  => "Driftwood gray"
+  :middling | :brown => "Hazel brown"
+  :middling | :gold  => "Amber"
+  :dark     | :gray  => "Peat brown"
+  :dark     | :brown => "Chestnut brown"
+  :dark     | :gold  => "Rust brown"
+  :black    | _      => "Nearly black"
+  :charred  | _      => "Charred black"
+}
+
+table Height | words: Str {
+  flat       | "Flat as a brick"
+  low        | "Low and dense"
+  risen      | "Well risen"
+  tall       | "Tall and springy"
+}
+
+table height(rise: Int) -> Height {
+  ..=19   => :flat
+  20..=44 => :low
+  45..=69 => :risen
+  else    => :tall
 }
 
 fn texture(loaf: Loaf) -> Text {
-  if loaf.is_raw { return "Raw and gummy in the middle" }
-  "{crumb(loaf.moisture)}, with {crust(loaf.crust)}"
+  if loaf.is_raw { crumb(loaf).words } else { "{crumb(loaf).words}, with {crust(loaf.crust)}" }
 }
 
-table crumb(moisture: Int) -> Str {
-  0..=24  => "Dry as a rusk"
-  25..=49 => "Crumbly"
-  50..=64 => "Firm"
-  65..=84 => "Moist"
-  else    => "Sticky as pudding"
+table Crumb | words: Str {
+  dry       | "Dry as a rusk"
+  crumbly   | "Crumbly"
+  firm      | "Firm"
+  moist     | "Moist"
+  sticky    | "Sticky as pudding"
+  raw       | "Raw and gummy in the middle"
+}
+
+fn crumb(loaf: Loaf) -> Crumb {
+  claim (result == :raw) == loaf.is_raw
+
+  if loaf.is_raw { return :raw }
+  match loaf.moisture {
+    0..=24 => :dry
+    25..=49 => :crumbly
+    50..=64 => :firm
+    65..=84 => :moist
+    else => :sticky
+  }
 }
 
 table crust(thickness: Int) -> Str {
@@ -64,17 +126,24 @@ table crust(thickness: Int) -> Str {
 }
 
 fn balance(loaf: Loaf) -> List<Text> {
-  var found: List<Text> = [sweetness(loaf.sweetness)]
+  var found: List<Text> = [sweetness(loaf.sweetness).words]
   if loaf.sourness >= 8 { found.push("sharp") } else if loaf.sourness >= 4 { found.push("tangy") }
   if loaf.is_soapy { found.push("soapy") }
   found
 }
 
-table sweetness(amount: Int) -> Str {
-  -1..=1 => "savory"
-  2..=4  => "barely sweet"
-  5..=8  => "sweet"
-  else   => "sweet as cake"
+table Sweetness | words: Str {
+  savory        | "savory"
+  barely        | "barely sweet"
+  sweet         | "sweet"
+  cake          | "sweet as cake"
+}
+
+table sweetness(amount: Int) -> Sweetness {
+  ..=1  => :savory
+  2..=4 => :barely
+  5..=8 => :sweet
+  else  => :cake
 }
 
 // Sugar tastes of toffee once it has browned this much.
