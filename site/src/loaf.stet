@@ -1,5 +1,5 @@
 // Works out a loaf from a recipe. Nothing else goes in: not the cook, the year or the card.
-import ./recipe { Recipe, Way }
+import ./recipe { Part, Parts, Recipe, Way }
 
 pub type Percent = Int where 0 <= it <= 100
 
@@ -137,6 +137,43 @@ pub fn bake(recipe: Recipe) -> Loaf {
     is_burnt: heat.pace >= scorching_pace and dryness >= scorching_dryness,
     is_soapy: has_soda and acid < acid_that_hides_soda,
   }
+}
+
+// With all else the same, a longer bake is never paler or wetter, and never less done.
+pub proof fn longer_is_never_paler_or_wetter(shorter: Recipe, longer: Recipe) {
+  require every part: Part { part == :time or shorter.get(part) == longer.get(part) }
+  require traits(shorter.time).hours <= traits(longer.time).hours
+
+  spec early = bake(shorter)
+  spec late = bake(longer)
+
+  claim early.darkness <= late.darkness and early.moisture >= late.moisture
+  claim (early.is_raw or not late.is_raw) and (late.is_burnt or not early.is_burnt)
+
+  spec heat = traits(shorter.heat)
+  spec few = traits(shorter.time).hours
+  spec many = traits(longer.time).hours
+  spec sugar = total(shorter, it => it.sugar)
+
+  prove longer == Parts { ..shorter, time: longer.time }
+  prove 0 <= sugar <= 100 and 0 <= few <= many <= 24 and 0 <= heat.pace <= 100
+  prove 0 <= heat.draft * traits(shorter.vessel).openness
+  products_keep_order(heat.pace, few, many)
+  products_keep_order(heat.draft * traits(shorter.vessel).openness, few, many)
+  browning_keeps_order(heat.pace * few, heat.pace * many)
+  products_keep_order(sugar, browning(heat.pace * few), browning(heat.pace * many))
+}
+
+proof fn products_keep_order(factor: Int, less: Int, more: Int) {
+  require 0 <= factor and 0 <= less <= more
+
+  claim 0 <= factor * less <= factor * more
+}
+
+proof fn browning_keeps_order(less: Int, more: Int) {
+  require 0 <= less <= more <= 2400
+
+  claim 0 <= browning(less) <= browning(more) <= 100
 }
 
 // Browning is quick at first and then slows, so this nears 100 and never gets there.

@@ -60,3 +60,22 @@ test "every substitution makes a different loaf in an oven" (way: Way) {
   oven: List<Way> = [:low_oven]
   if recipe_with(oven).get(way.part) != way { expect loaf_with(oven + [way]) != loaf_with(oven) }
 }
+
+test "each time lasts as long as the card says" {
+  times = Way.all.filter(way => way.part == :time)
+  expect times.map(way => (way.label, traits(way).hours))
+    == [("twelve hours", 12), ("three hours", 3), ("seven hours", 7), ("a day and a night", 24)]
+}
+
+// The substitutions at the bowl that raise one figure of the first loaf.
+fn raising(figure: fn(Loaf) -> Int) -> List<Way> {
+  Way.all.filter(way => way.part.is_at_bowl and figure(loaf_with([way])) > figure(loaf_with([])))
+}
+
+test "dark, sweet and wet ingredients make a darker, sweeter and wetter loaf, and no others do" {
+  expect raising(loaf => loaf.darkness)
+    == [:moss, :buckwheat, :teff, :treacle, :raisins, :cocoa, :marmalade, :coffee, :apple_juice]
+  expect raising(loaf => loaf.sweetness) == [:saccharin, :raisins, :marmalade, :apple_juice]
+  expect raising(loaf => loaf.moisture) == [:moss, :potato, :carrot, :banana]
+  expect raising(loaf => loaf.rise) == [:wheat]
+}
