@@ -7,6 +7,7 @@ import ../recipe { Way }
 import ../story { cause, margin_text }
 import ../turn { Turn }
 import ../words { listed }
+import ./complaint { complaint }
 import ./disputes { Alliance, Dispute, Grounds, alliance, disputes, grounds_for }
 
 pub data Remark { speaker: Cook, text: Text }
@@ -22,12 +23,12 @@ pub fn argument(guests: [Turn]) -> List<Exchange> {
 fn quarrel(guests: [Turn], dispute: Dispute, round: Size) -> Exchange {
   (accuser, accused) = (guests[dispute.accuser], guests[dispute.accused])
   (mine, theirs) = (accuser.made.get(dispute.part).step, accused.made.get(dispute.part).step)
-  complaint = fault(bake(accuser.recipe()), bake(accused.recipe()))
+  charge = fault(bake(accuser.recipe()), bake(accused.recipe()))
   Exchange {
     remarks: [
       Remark {
         speaker: accuser.cook,
-        text: "{accused.cook.called}, yours {complaint}. And {theirs.way.label}? "
+        text: "{accused.cook.called}, yours {charge}. And {theirs.way.label}? "
           + "Grandmother {did(mine.way)}. {evidence(grounds_for(accuser, dispute.part), round)}",
       },
       Remark { speaker: accused.cook, text: defense(grounds_for(accused, dispute.part), round) },
@@ -36,21 +37,21 @@ fn quarrel(guests: [Turn], dispute: Dispute, round: Size) -> Exchange {
   }
 }
 
-// The most striking way in which another loaf differs from one's own.
 fn fault(mine: Loaf, theirs: Loaf) -> Text {
-  if theirs.is_raw and not mine.is_raw { return "is raw in the middle" }
-  if theirs.is_burnt and not mine.is_burnt { return "is burnt" }
-  if theirs.is_soapy and not mine.is_soapy { return "tastes of soap" }
-
-  // A step of sweetness is as noticeable as six of anything else.
-  gaps: List<(Int, Text, Text)> = [
-    (theirs.darkness - mine.darkness, "is too dark", "is too pale"),
-    (theirs.rise - mine.rise, "is too fluffy", "is too dense"),
-    (theirs.moisture - mine.moisture, "is too damp", "is too dry"),
-    ((theirs.sweetness - mine.sweetness) * 6, "is far too sweet", "isn't sweet enough"),
-  ]
-  (gap, more, less) = gaps.max_by(it => it.0.abs()) else panic("the list has four items")
-  if gap.abs() < 10 { "is close, but something's off" } else if gap > 0 { more } else { less }
+  match complaint(mine, theirs) {
+    :raw => "is raw in the middle"
+    :burnt => "is burnt"
+    :soapy => "tastes of soap"
+    :too_much(:color) => "is too dark"
+    :too_little(:color) => "is too pale"
+    :too_much(:rise) => "is too fluffy"
+    :too_little(:rise) => "is too dense"
+    :too_much(:crumb) => "is too damp"
+    :too_little(:crumb) => "is too dry"
+    :too_much(:sweetness) => "is far too sweet"
+    :too_little(:sweetness) => "isn't sweet enough"
+    :close => "is close, but something's off"
+  }
 }
 
 fn did(way: Way) -> Text {

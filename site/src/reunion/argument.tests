@@ -1,5 +1,7 @@
-import ../helpers { guests_of, random_game, recipe_with, sample_game }
-import ../recipe { Part }
+import ../cooks { cousins }
+import ../helpers { guests_of, possible_turns, random_game, recipe_with, sample_game }
+import ../recipe { Part, Recipe }
+import ../tasting { taste }
 
 test "whatever was chosen, everyone picks a quarrel, and two of them agree on something" (
   seed: u64,
@@ -30,9 +32,101 @@ test "a complaint is true of the two loaves" {
   expect fault_in([:unleavened], []) == "is too dense"
     and fault_in([], [:unleavened]) == "is too fluffy"
   expect fault_in([:low_oven, :loaf_pan], []) == "is too dry"
-    and fault_in([:steamer], []) == "is too damp"
+    and fault_in([:potato], []) == "is too damp"
   expect fault_in([:marmalade], []) == "is far too sweet"
   expect fault_in([:carton], []) == "is close, but something's off"
+}
+
+// A loaf, and where its tasting notes put it on each scale, going by the words alone.
+data Tasted { loaf: Loaf, color: Int, rise: Int, crumb: Int, sweetness: Int, is_soapy: Bool }
+
+const colors: List<List<Text>> = [
+  ["Putty gray", "Pale as oatmeal", "Straw yellow"],
+  ["Driftwood gray", "Hazel brown", "Amber"],
+  ["Peat brown", "Chestnut brown", "Rust brown"],
+  ["Nearly black"],
+  ["Charred black"],
+]
+
+// The last of these beginnings that fits.
+fn rank(words: Str, beginnings: [Text]) -> Int {
+  beginnings.find_last_where(it => words.starts_with(it)) else panic("these words are new")
+}
+
+fn tasted(recipe: Recipe) -> Tasted {
+  words = taste(recipe)
+  Tasted {
+    loaf: bake(recipe),
+    color: colors.find_where(names => names.has(words.color)) else panic("this color is new"),
+    rise: rank(words.rise, ["Flat", "Low", "Well risen", "Tall"]),
+    crumb: rank(words.texture, ["Dry", "Crumbly", "Firm", "Moist", "Sticky", "Raw"]),
+    sweetness: rank(words.taste, ["Savory", "Barely sweet", "Sweet", "Sweet as cake"]),
+    is_soapy: words.taste.contains("soapy"),
+  }
+}
+
+fn is_borne_out(complaint: Str, mine: Tasted, theirs: Tasted) -> Bool {
+  match complaint {
+    "is raw in the middle" => theirs.crumb == 5 and mine.crumb != 5
+    "is burnt" => theirs.color == 4 and mine.color != 4
+    "tastes of soap" => theirs.is_soapy and not mine.is_soapy
+    "is too dark" => theirs.color > mine.color
+    "is too pale" => theirs.color < mine.color
+    "is too fluffy" => theirs.rise > mine.rise
+    "is too dense" => theirs.rise < mine.rise
+    "is too damp" => theirs.crumb > mine.crumb
+    "is too dry" => theirs.crumb < mine.crumb
+    "is far too sweet" => theirs.sweetness > mine.sweetness
+    "isn't sweet enough" => theirs.sweetness < mine.sweetness
+    "is close, but something's off" => (theirs.color, theirs.rise, theirs.crumb, theirs.sweetness)
+      == (mine.color, mine.rise, mine.crumb, mine.sweetness)
+    else => false
+  }
+}
+
+test "whichever two loaves come to the table, the tasting notes bear out the complaint" {
+  set_time_limit(120s)
+  recipes = Set.of(cousins.flat_map(cousin => possible_turns(cousin).map(turn => turn.recipe())))
+  var loaves = List<Tasted>()
+  for recipe in recipes { loaves.push(tasted(recipe)) }
+  for mine in loaves {
+    for theirs in loaves {
+      expect is_borne_out(fault(mine.loaf, theirs.loaf), mine, theirs)
+    }
+  }
+}
+
+test "a complaint is of the accused's loaf, as the accuser sees it" (seed: u64) {
+  guests = guests_of(random_game(seed))
+  exchanges = argument(guests)
+  for round, dispute in disputes(guests) {
+    (accuser, accused) = (guests[dispute.accuser], guests[dispute.accused])
+    (sentence, _) = exchanges[round].remarks[0].text.cut('.')
+    said = sentence.strip_prefix("{accused.cook.called}, yours ") else panic("it's said to them")
+    expect is_borne_out(said, tasted(accuser.recipe()), tasted(accused.recipe()))
+  }
+}
+
+test "a complaint doesn't go against the tasting notes, as these once did" {
+  // Theirs has the darker crumb, but mine is charred black.
+  dried: List<Way> = [:wheat, :loaf_pan, :all_day]
+  expect fault_in(dried + [:cocoa, :low_oven], dried + [:hot_oven]) == "is too pale"
+
+  // Both are flat as a brick.
+  expect fault_in([:cornmeal, :coffee], [:cornmeal, :coffee, :unleavened])
+    == "is close, but something's off"
+
+  // The first two are both raw, and the other two both moist.
+  expect fault_in([:steamer, :three_hours], [:three_hours]) == "is close, but something's off"
+  expect fault_in([:steamer], []) == "is close, but something's off"
+}
+
+test "of several differences, the widest is the one complained of" {
+  // Wheat takes 20 from the darkness and adds 33 to the rise.
+  expect fault_in([:wheat], []) == "is too fluffy"
+
+  // Saccharin and marmalade add 4 to the sweetness, which outweighs 18 less darkness.
+  expect fault_in([:saccharin, :marmalade], []) == "is far too sweet"
 }
 
 test "a defense gives the grounds that the cousin really has" {
