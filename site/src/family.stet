@@ -44,6 +44,7 @@ pub fn Family.knowledge_of(self, cook: Cook) -> Knowledge? {
 pub fn Family.add(edit self, decision: Decision) {
   // Nobody else's turn ever changes.
   claim every cook, turn in old @turns { @turns.get(cook) == turn }
+  claim every cook, _ in @turns { cook == decision.cook or (old @turns).has(cook) }
   claim if fails { identical(self, old self) } else { @turns.has(decision.cook) }
 
   // A fair decision is accepted, once the cook's parent has baked and if the cook hasn't.
@@ -64,10 +65,25 @@ pub fn Family.add(edit self, decision: Decision) {
   @turns[decision.cook] = take_turn(decision.cook, knew, decision.recipe, decision.writing)
 }
 
+spec fn is_as_decided(turn: Turn, decision: Decision) -> Bool {
+  turn.cook == decision.cook
+    and turn.writing == decision.writing
+    and every part: Part { turn.made.get(part).step.way == decision.recipe.get(part) }
+}
+
 // Saved decisions may have been edited by hand, so any that break the rules are left out.
 pub fn replay(decisions: [Decision]) -> Family {
+  // Nobody is given a turn that wasn't saved.
+  claim every cook, turn in result.turns {
+    cook == :gudrun or any decision in decisions { is_as_decided(turn, decision) }
+  }
+
   var family = Family()
-  for decision in decisions {
+  for done, decision in decisions {
+    invariant every cook, turn in family.turns {
+      cook == :gudrun or any earlier in decisions[..done] { is_as_decided(turn, earlier) }
+    }
+
     family.add(decision) catch _ { continue }
   }
 

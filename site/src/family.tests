@@ -47,3 +47,16 @@ test "a saved decision that breaks the rules is left out, with those that depend
   expect replay(game).turns.keys()
     == [:gudrun, :sigga, :helga, :carol, :david, :kristin, :mateo, :wren]
 }
+
+test "taking back any turn of any game leaves all but its descendants' as they were" (
+  seed: u64,
+  taken: Cook,
+) {
+  if taken == :gudrun { return }
+  game = random_game(seed)
+  (whole, rest) = (replay(game), replay(without(game, taken)))
+  for cook in Cook.all {
+    is_gone = cook == taken or (cook.parent is some(parent) and not rest.turns.has(parent))
+    expect rest.turns.get(cook) == if is_gone { none } else { whole.turns.get(cook) }
+  }
+}

@@ -63,6 +63,39 @@ test "a half-made turn starts again when another tab changes what the cook inher
   expect tab.is_visible("Bury the pot")
 }
 
+test "two tabs that each finish a turn on their own branch lose neither" {
+  tab = open_with(sample_game()[..1])
+  other = open_tab("/")
+  click_each(tab, ["Helga, 1946", "Rye meal", "A low oven", "Heat: the change"])
+  click_each(other, ["Einar, 1949", "Saccharin", "A pan of steam", "Heat: the reason"])
+  other.click("Hand it down")
+  tab.click("Hand it down")
+  tab.reload()
+  expect heading(tab) == "Carol, Duluth, 1972" and not tab.is_disabled("Peter, 1976")
+}
+
+test "a change that another tab overtakes while it's being confirmed takes nothing back" {
+  tab = open_with(sample_game()[..4])
+  click_each(tab, ["Helga, 1946", "A pan of steam", "Hand it down"])
+  expect tab.is_visible("Carol will have to bake again.")
+
+  // Helga's moss is now unknown to her, and she has baked again without it.
+  other = open_tab("/")
+  click_each(other, [
+    "Sigga, 1918", "White flour", "Flour: the change", "Hand it down", "Change it",
+  ])
+  click_each(other, ["A moderate oven", "Heat: the change", "Hand it down"])
+  tab.click("Change it")
+  expect heading(other) == "Einar, Hull, 1949" and other.count(css(".tiny-slice")) == 3
+  expect heading(tab) == "Helga, Winnipeg, 1946"
+}
+
+test "the reunion can be left for a kitchen, and come back to" {
+  tab = open_with(sample_game())
+  click_each(tab, ["Wren, 2022", "The reunion, 2026"])
+  expect heading(tab) == "The reunion"
+}
+
 test "the slice beside a cook has the color of their own loaf" {
   tab = open_with(sample_game()[..1])
 

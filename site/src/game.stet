@@ -45,6 +45,9 @@ pub action finish(take turn: Turn) {
 
   if @family.turns.get(turn.cook) != turn {
     if not await may_unsettle_heirs(turn.cook) { return }
+
+    // While the player was being asked, another tab may have changed what this cook inherits.
+    if @family.knowledge_of(turn.cook) != turn.knew { return }
     decision = Decision { cook: turn.cook, recipe: turn.recipe(), writing: turn.writing }
     @saved.change(it => it.decisions = without(it.decisions, decision.cook) + [decision])
   }
