@@ -6,6 +6,11 @@ import ./opening { Opening }
 import ./pictures/loaf_picture { LoafPaints }
 import ./reunion/reunion { Reunion }
 
+// No handler takes back a turn without the player's leave.
+claim before game.forget_all() { dialog.confirm returned true }
+claim before game.keep(decision) { game.may_unsettle(cook: decision.cook) returned true }
+claim never uses Storage.set except [game.keep, game.forget_all]
+
 view Page() {
   <div class="app light" id="top">
     <LoafPaints/>

@@ -95,6 +95,11 @@ pub fn without(decisions: [Decision], cook: Cook) -> List<Decision> {
   decisions.filter(decision => not decision.cook.comes_from(cook))
 }
 
+// The descendants of a cook who have had their turns.
+pub fn Family.heirs_of(self, cook: Cook) -> List<Cook> {
+  Cook.all.filter(heir => heir != cook and heir.comes_from(cook) and @turns.has(heir))
+}
+
 // The earliest cook who hasn't baked yet.
 pub fn Family.next_cook(self) -> Cook? { Cook.all.first_where(cook => not @turns.has(cook)) }
 

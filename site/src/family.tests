@@ -55,6 +55,8 @@ test "taking back any turn of any game leaves all but its descendants' as they w
   if taken == :gudrun { return }
   game = random_game(seed)
   (whole, rest) = (replay(game), replay(without(game, taken)))
+  expect whole.heirs_of(taken)
+    == Cook.all.filter(cook => cook != taken and not rest.turns.has(cook))
   for cook in Cook.all {
     is_gone = cook == taken or (cook.parent is some(parent) and not rest.turns.has(parent))
     expect rest.turns.get(cook) == if is_gone { none } else { whole.turns.get(cook) }

@@ -44,21 +44,24 @@ pub action finish(take turn: Turn) {
   skip if running
 
   if @family.turns.get(turn.cook) != turn {
-    if not await may_unsettle_heirs(turn.cook) { return }
+    if not await may_unsettle(turn.cook, @family.heirs_of(turn.cook)) { return }
 
     // While the player was being asked, another tab may have changed what this cook inherits.
     if @family.knowledge_of(turn.cook) != turn.knew { return }
-    decision = Decision { cook: turn.cook, recipe: turn.recipe(), writing: turn.writing }
-    @saved.change(it => it.decisions = without(it.decisions, decision.cook) + [decision])
+    keep(Decision { cook: turn.cook, recipe: turn.recipe(), writing: turn.writing })
   }
 
   visit(@latest)
 }
 
+fn keep(decision: Decision) {
+  @saved.change(it => it.decisions = without(it.decisions, decision.cook) + [decision])
+}
+
 // Changing a turn takes back those of the cook's descendants, so the player is asked first.
-fn may_unsettle_heirs(cook: Cook) -> Bool {
-  heirs =
-    Cook.all.filter(heir => heir != cook and heir.comes_from(cook) and @family.turns.has(heir))
+fn may_unsettle(cook: Cook, take heirs: List<Cook>) -> Bool {
+  claim if result and not (old heirs).is_empty() { dialog.confirm returned true }
+
   if heirs.is_empty() { return true }
   await dialog.confirm(
     "Change what {cook.called} did?",
@@ -72,7 +75,9 @@ pub action start_over() {
 
   detail = "Every loaf and card since Guðrún's will be forgotten."
   if await dialog.confirm("Start over?", detail, accept: "Forget them", is_destructive: true) {
-    @saved.set(Saved {})
+    forget_all()
     visit(:opening)
   }
 }
+
+fn forget_all() { @saved.set(Saved {}) }
