@@ -3,10 +3,15 @@ import json
 import test_tabs { BrowserTab, css, open_blank_tab }
 import ./family { Decision }
 
+// Saves these decisions as another tab would. A tab that's frozen doesn't hear of that.
+pub fn save_elsewhere(tab: BrowserTab, decisions: List<Decision>, is_heard: Bool = true) {
+  tab.store(:local, "family", "\{\"decisions\":{json.encode(decisions)}}", is_heard)
+}
+
 // Opens the page in a browser where these decisions were saved.
 pub fn open_with(decisions: List<Decision>) -> BrowserTab {
   tab = open_blank_tab()
-  tab.store(:local, "family", "\{\"decisions\":{json.encode(decisions)}}")
+  save_elsewhere(tab, decisions)
   tab.visit("/")
   tab
 }
