@@ -1,7 +1,7 @@
-import test_tabs { BrowserTab, css, open_tab, wait }
+import test_tabs { css, open_tab, wait }
 import ./cooks { Cook }
 import ./helpers { sample_game }
-import ./playing { heading, open_with }
+import ./playing { choose_last_options, heading, open_with }
 
 with test_tabs
 
@@ -32,18 +32,6 @@ test "the first loaf bakes overnight, and is drawn, described and written down" 
   expect tab.attribute(css(".risen .crumb"), "fill") == "hsl(26 50% 34%)"
 }
 
-// Answers each question in a kitchen with its last option, and goes on.
-fn take_last_options(tab: BrowserTab) {
-  for group in ["flour", "sweet", "leaven", "extra", "liquid", "vessel", "heat", "time"] {
-    option = css(".option:last-child [name=part-{group}]")
-    if tab.count(option) == 1 { tab.click(option) }
-  }
-
-  writing = css(".option:last-child [name=writing]")
-  if tab.count(writing) == 1 { tab.click(writing) }
-  tab.click(css("footer button"))
-}
-
 test "a family that only ever writes reasons gets to the reunion with Guðrún's eight lines" {
   tab = open_tab("/")
   tab.click("Bury the pot")
@@ -52,7 +40,8 @@ test "a family that only ever writes reasons gets to the reunion with Guðrún's
   for cook in Cook.all[1..] {
     expect heading(tab) == "{cook.called}, {cook.place}, {cook.year}"
     expect tab.is_focused(css("h1"))
-    take_last_options(tab)
+    choose_last_options(tab)
+    tab.click(css("footer button"))
   }
 
   expect heading(tab) == "The reunion"

@@ -1,6 +1,8 @@
-import test_tabs { css, open_tab }
-import ./helpers { sample_game }
-import ./playing { click_each, heading, open_with, save_elsewhere }
+import json
+import test_tabs { BrowserTab, css, open_tab }
+import ./family { Family }
+import ./helpers { random_game, sample_game }
+import ./playing { choose_last_options, click_each, heading, open_with, save_elsewhere }
 
 with test_tabs
 
@@ -26,4 +28,46 @@ test "a tab that slept through the rest of the game asks before it takes any of 
   tab.click("Cancel")
   tab.reload()
   expect heading(tab) == "The reunion"
+}
+
+fn saved_family(tab: BrowserTab) -> Family {
+  replay(json.decode<Saved>(tab.stored(:local, "family") else panic("nothing is saved")).decisions)
+}
+
+// How many cooks after Guðrún have baked.
+type Progress = Int where 0 <= it <= 12
+
+test "whatever another tab saves, and whenever, a turn is only lost if a question named it" (
+  seed: u64,
+  here: Progress,
+  there: Progress,
+  is_same_game: Bool,
+  is_heard: Bool,
+  cook: Cook,
+) {
+  set_time_limit(120s)
+  if cook == :gudrun { return }
+  (mine, theirs) = (random_game(seed), random_game(if is_same_game { seed } else { seed +% 1 }))
+  tab = open_with(mine[..max(here, Int(cook))])
+  tab.click("{cook.called}, {cook.year}")
+  choose_last_options(tab)
+
+  // This tab either sleeps through the other's save, or hears of it just after the button's
+  // pressed.
+  if not is_heard { save_elsewhere(tab, theirs[..there], is_heard: false) }
+  tab.click(css("footer button"))
+  if is_heard { save_elsewhere(tab, theirs[..there]) }
+
+  var asked = ""
+  while tab.is_visible("Change it") {
+    asked += tab.texts(css("dialog")).join(" ")
+    tab.click("Change it")
+  }
+
+  (before, after) = (replay(theirs[..there]), saved_family(tab))
+  expect after.turns.has(cook) or not before.turns.has(cook)
+  for other in Cook.all {
+    if other == cook or after.turns.get(other) == before.turns.get(other) { continue }
+    expect asked.contains(other.called) and other.comes_from(cook) and not after.turns.has(other)
+  }
 }

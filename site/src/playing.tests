@@ -20,4 +20,15 @@ pub fn click_each(tab: BrowserTab, labels: [Str]) {
   for label in labels { tab.click(label) }
 }
 
+// Answers each question in a kitchen with its last option.
+pub fn choose_last_options(tab: BrowserTab) {
+  for group in ["flour", "sweet", "leaven", "extra", "liquid", "vessel", "heat", "time"] {
+    option = css(".option:last-child [name=part-{group}]")
+    if tab.count(option) == 1 { tab.click(option) }
+  }
+
+  writing = css(".option:last-child [name=writing]")
+  if tab.count(writing) == 1 { tab.click(writing) }
+}
+
 pub fn heading(tab: BrowserTab) -> Text { tab.texts(css("main h1")).join(" ") }
