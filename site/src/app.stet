@@ -8,7 +8,11 @@ import ./reunion/reunion { Reunion }
 
 // No handler takes back a turn without the player's leave.
 claim before game.forget_all() { dialog.confirm returned true }
-claim before game.keep(decision) { game.may_unsettle(cook: decision.cook) returned true }
+
+claim before game.keep(turn, agreed) {
+  agreed.is_empty() or game.may_unsettle(cook: turn.cook, heirs: agreed) returned true
+}
+
 claim never uses Storage.set except [game.keep, game.forget_all]
 
 view Page() {

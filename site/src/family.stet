@@ -91,12 +91,53 @@ pub fn replay(decisions: [Decision]) -> Family {
 }
 
 // The decisions that are left once a cook's turn is taken back, along with all that came of it.
-pub fn without(decisions: [Decision], cook: Cook) -> List<Decision> {
+fn without(decisions: [Decision], cook: Cook) -> List<Decision> {
   decisions.filter(decision => not decision.cook.comes_from(cook))
 }
 
+// What came of recording a turn. It's overtaken if its cook no longer inherits what it began from.
+pub type Outcome = kept | overtaken | would_unsettle(heirs: List<Cook>)
+
+// Puts a turn among the saved decisions. That takes back the turns of its cook's descendants, so
+// it's only done if the player has `agreed` to lose each of those.
+pub fn record(edit decisions: List<Decision>, turn: Turn, agreed: [Cook]) -> Outcome {
+  spec before = replay(old decisions)
+
+  // Nobody else who has baked loses their decision, unless the player agreed to that.
+  claim every earlier in old decisions {
+    if before.turns.has(earlier.cook) and not decisions.has(earlier) {
+      earlier.cook == turn.cook or agreed.has(earlier.cook)
+    }
+  }
+
+  claim if result != :kept { decisions == old decisions }
+  claim (result == :overtaken) == (before.knowledge_of(turn.cook) != turn.knew)
+  claim if result == :kept {
+    before.turns.get(turn.cook) == turn
+      or (decisions.last() is some(latest) and is_as_decided(turn, latest))
+  }
+
+  // The player is asked about just the descendants who have baked, and only if a yes is lacking.
+  claim if result is :would_unsettle(heirs) {
+    heirs.any(heir => not agreed.has(heir)) and every heir: Cook {
+      heirs.has(heir)
+        == (heir != turn.cook and heir.comes_from(turn.cook) and before.turns.has(heir))
+    }
+  }
+
+  family = replay(decisions)
+  if family.knowledge_of(turn.cook) != turn.knew { return :overtaken }
+  if family.turns.get(turn.cook) == turn { return :kept }
+  heirs = family.heirs_of(turn.cook)
+  if heirs.any(heir => not agreed.has(heir)) { return :would_unsettle(heirs) }
+
+  decisions = without(decisions, turn.cook)
+  decisions.push(Decision { cook: turn.cook, recipe: turn.recipe(), writing: turn.writing })
+  :kept
+}
+
 // The descendants of a cook who have had their turns.
-pub fn Family.heirs_of(self, cook: Cook) -> List<Cook> {
+fn Family.heirs_of(self, cook: Cook) -> List<Cook> {
   Cook.all.filter(heir => heir != cook and heir.comes_from(cook) and @turns.has(heir))
 }
 

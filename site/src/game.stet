@@ -3,7 +3,7 @@ import json { Json }
 import storage
 import widgets/dialog
 import ./cooks { Cook }
-import ./family { Decision, replay, without }
+import ./family { Decision, Outcome, record, replay }
 import ./turn { Turn }
 import ./words { listed }
 
@@ -43,26 +43,24 @@ pub fn visit(wanted: Screen) {
 pub action finish(take turn: Turn) {
   skip if running
 
-  if @family.turns.get(turn.cook) != turn {
-    if not await may_unsettle(turn.cook, @family.heirs_of(turn.cook)) { return }
-
-    // While the player was being asked, another tab may have changed what this cook inherits.
-    if @family.knowledge_of(turn.cook) != turn.knew { return }
-    keep(Decision { cook: turn.cook, recipe: turn.recipe(), writing: turn.writing })
+  // Another tab may take more turns while the player is being asked, and then they're asked again.
+  var outcome = keep(turn, [])
+  while outcome is :would_unsettle(heirs) {
+    if not await may_unsettle(turn.cook, heirs) { return }
+    outcome = keep(turn, heirs)
   }
 
-  visit(@latest)
+  if outcome == :kept { visit(@latest) }
 }
 
-fn keep(decision: Decision) {
-  @saved.change(it => it.decisions = without(it.decisions, decision.cook) + [decision])
+// This goes by the newest save, which this tab may not have heard of yet.
+fn keep(turn: Turn, agreed: [Cook]) -> Outcome {
+  @saved.change(it => record(edit it.decisions, turn, agreed))
 }
 
-// Changing a turn takes back those of the cook's descendants, so the player is asked first.
-fn may_unsettle(cook: Cook, take heirs: List<Cook>) -> Bool {
-  claim if result and not (old heirs).is_empty() { dialog.confirm returned true }
+fn may_unsettle(cook: Cook, heirs: List<Cook>) -> Bool {
+  claim if result { dialog.confirm returned true }
 
-  if heirs.is_empty() { return true }
   await dialog.confirm(
     "Change what {cook.called} did?",
     detail: "{listed(heirs.map(heir => heir.called))} will have to bake again.",

@@ -30,6 +30,18 @@ test "a tab that slept through the rest of the game asks before it takes any of 
   expect heading(tab) == "The reunion"
 }
 
+test "a full browser says so, and the turns that it couldn't save are saved once there's room" {
+  tab = open_with(sample_game()[..1])
+  tab.set_storage_full(true)
+  click_each(tab, ["Rye meal", "A low oven", "Heat: the change", "Hand it down"])
+  expect tab.is_visible("Your changes couldn't be saved on this device.")
+  click_each(tab, ["Saccharin", "A low oven", "Heat: the change", "Hand it down"])
+  tab.set_storage_full(false)
+  click_each(tab, ["Three hours", "Time: the change", "Hand it down"])
+  tab.reload()
+  expect heading(tab) == "Peter, Leeds, 1976"
+}
+
 fn saved_family(tab: BrowserTab) -> Family {
   replay(json.decode<Saved>(tab.stored(:local, "family") else panic("nothing is saved")).decisions)
 }
