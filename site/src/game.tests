@@ -1,5 +1,5 @@
 import json
-import test_tabs { BrowserTab, css, open_tab }
+import test_tabs { BrowserTab, css, open_tab, wait }
 import ./family { Family }
 import ./helpers { random_game, sample_game }
 import ./playing { choose_last_options, click_each, heading, open_with, save_elsewhere }
@@ -82,4 +82,30 @@ test "whatever another tab saves, and whenever, a turn is only lost if a questio
     if other == cook or after.turns.get(other) == before.turns.get(other) { continue }
     expect asked.contains(other.called) and other.comes_from(cook) and not after.turns.has(other)
   }
+}
+
+test "the player is told when their turn is dropped because another tab overtook it" {
+  notice = "Another tab changed what Helga inherits, so that turn wasn't kept."
+  tab = open_with(sample_game()[..4])
+  click_each(tab, ["Helga, 1946", "A pan of steam", "Hand it down"])
+  var changed = sample_game()[..1].list()
+  changed[0].writing = :change(:flour)
+  save_elsewhere(tab, each(changed, []))
+  expect not tab.is_visible(notice)
+  tab.click("Change it")
+  expect tab.is_visible(notice)
+}
+
+test "the player is told when their save can't be read, and its text is kept" {
+  notice = "Your saved story couldn't be read, so it begins again."
+  tab = open_with([])
+  expect not tab.is_visible(notice)
+  tab.store(:local, "family", `{"decisions":[{"cook":"nobody"}]}`)
+  tab.reload()
+  expect tab.is_visible(notice)
+
+  tab.click("Bury the pot")
+  wait(4s)
+  click_each(tab, ["Hand the card to Sigga", "White flour", "Flour: the change", "Hand it down"])
+  expect tab.stored(:local, "family.unread") == `{"decisions":[{"cook":"nobody"}]}`
 }
