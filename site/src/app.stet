@@ -1,4 +1,5 @@
 import widgets/dialog
+import widgets/toasts
 import ./family_tree { FamilyTree }
 import ./game
 import ./kitchen { Kitchen }
@@ -19,6 +20,7 @@ view Page() {
   <div class="app light" id="top">
     <LoafPaints/>
     <dialog.ConfirmDialog/>
+    <toasts.ToastList/>
     if game.screen == :opening {
       <main><Opening/></main>
     } else {

@@ -2,6 +2,7 @@
 import json { Json }
 import storage
 import widgets/dialog
+import widgets/toasts
 import ./cooks { Cook }
 import ./family { Decision, Outcome, record, replay }
 import ./turn { Turn }
@@ -25,6 +26,14 @@ pub live latest: Screen = match @family.next_cook() {
 
 // Another tab can take back the turns that led to the screen that this one is visiting.
 pub live screen = if @visited is some(wanted) and is_open(wanted) { wanted } else { @latest }
+
+task report_unreadable_save {
+  run while @saved.is_unreadable
+
+  warn("Your saved story couldn't be read, so it begins again.")
+}
+
+fn warn(text: Str) { toasts.show(text, kind: :warning, duration: 15s) }
 
 pub fn is_open(wanted: Screen) -> Bool {
   match wanted {
@@ -50,7 +59,11 @@ pub action finish(take turn: Turn) {
     outcome = keep(turn, heirs)
   }
 
-  if outcome == :kept { visit(@latest) }
+  if outcome == :kept {
+    visit(@latest)
+  } else {
+    warn("Another tab changed what {turn.cook.called} inherits, so that turn wasn't kept.")
+  }
 }
 
 // This goes by the newest save, which this tab may not have heard of yet.
