@@ -109,3 +109,10 @@ test "the player is told when their save can't be read, and its text is kept" {
   click_each(tab, ["Hand the card to Sigga", "White flour", "Flour: the change", "Hand it down"])
   expect tab.stored(:local, "family.unread") == `{"decisions":[{"cook":"nobody"}]}`
 }
+
+test "a half-made turn stays when another tab takes back a turn on the other branch" {
+  tab = open_with(sample_game()[..5])
+  tab.click("A coffee can")
+  click_each(open_tab("/"), ["Einar, 1949", "Saccharin", "Hand it down", "Change it"])
+  expect heading(tab) == "David, Tucson, 1995" and tab.is_checked("A coffee can")
+}
