@@ -116,3 +116,25 @@ test "a half-made turn stays when another tab takes back a turn on the other bra
   click_each(open_tab("/"), ["Einar, 1949", "Saccharin", "Hand it down", "Change it"])
   expect heading(tab) == "David, Tucson, 1995" and tab.is_checked("A coffee can")
 }
+
+test "whatever another tab saves, a half-made turn stays if its cook inherits the same" {
+  set_time_limit(120s)
+  here = each(1, 2, 5, 9)
+  (cook, knew) = (Cook.all[here + 1], replay(sample_game()).turns[Cook.all[here + 1]].knew)
+
+  // This tab either opens in the kitchen, or falls back to it when the reunion is taken back.
+  tab = open_with(if each(true, false) { sample_game() } else { sample_game()[..here] })
+  if heading(tab) == "The reunion" { tab.click("The reunion, 2026") }
+  save_elsewhere(tab, sample_game()[..here])
+  choose_last_options(tab)
+  chosen = tab.texts(css(".option:has(:checked) strong"))
+  expect not chosen.is_empty()
+
+  for left_out in Cook.all {
+    theirs = sample_game().filter(decision => decision.cook != left_out)
+    if replay(theirs).knowledge_of(cook) != knew { continue }
+    save_elsewhere(tab, theirs)
+    expect heading(tab) == "{cook.called}, {cook.place}, {cook.year}"
+    expect tab.texts(css(".option:has(:checked) strong")) == chosen
+  }
+}
