@@ -27,6 +27,13 @@ pub live latest: Screen = match @family.next_cook() {
 // Another tab can take back the turns that led to the screen that this one is visiting.
 pub live screen = if @visited is some(wanted) and is_open(wanted) { wanted } else { @latest }
 
+// Once a screen is showing it stays, so that another tab's turns don't carry off a half-made one.
+task hold_screen {
+  restart on @screen
+
+  @visited = @screen
+}
+
 task report_unreadable_save {
   run while @saved.is_unreadable
 
