@@ -1,4 +1,4 @@
-import test_tabs { css, open_tab }
+import test_tabs { css, open_tab, wait }
 import ./helpers { sample_game }
 import ./playing { click_each, heading, open_with }
 
@@ -102,4 +102,14 @@ test "the slice beside a cook has the color of their own loaf" {
   // Moss makes the darkness 74, and takes 22 from the saturation.
   expect tab.attribute(css("[aria-label='Sigga, 1918'] .tiny-slice path"), "fill")
     == "hsl(25 28% 29%)"
+}
+
+test "looking back from Sigga's kitchen doesn't unbake the first loaf" {
+  tab = open_tab("/")
+  tab.click("Bury the pot")
+  wait(4s)
+  click_each(tab, ["Hand the card to Sigga", "Guðrún, 1894"])
+  expect tab.is_visible("The first loaf") and not tab.is_visible("Bury the pot")
+  tab.click("Hand the card to Sigga")
+  expect heading(tab) == "Sigga, Reykjavík, 1918"
 }
