@@ -113,3 +113,19 @@ test "looking back from Sigga's kitchen doesn't unbake the first loaf" {
   tab.click("Hand the card to Sigga")
   expect heading(tab) == "Sigga, Reykjavík, 1918"
 }
+
+test "however far the story has got, a cook whose slice is in the tree shows their loaf at once" {
+  set_time_limit(120s)
+  tab = open_with(sample_game()[..each(0, 1, 6, 12)])
+  if tab.is_visible("Bury the pot") {
+    tab.click("Bury the pot")
+    wait(4s)
+    tab.click("Hand the card to Sigga")
+  }
+
+  // Guðrún comes last, since her screen has no tree.
+  for cook in Cook.all[..tab.count(css(".tiny-slice"))].reversed() {
+    tab.click("{cook.called}, {cook.year}")
+    expect tab.count(css(".tasting")) == 1
+  }
+}
