@@ -21,7 +21,7 @@ view Page() {
     <LoafPaints/>
     <dialog.ConfirmDialog/>
     <toasts.ToastList/>
-    if game.screen == :opening {
+    if game.screen is :opening | :first_loaf {
       <main><Opening/></main>
     } else {
       <div class="chapter"><main><Chapter/></main><FamilyTree/></div>

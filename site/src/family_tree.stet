@@ -44,7 +44,7 @@ pub view FamilyTree() {
 }
 
 view Relative(cook: Cook) {
-  live screen: Screen = if cook == :gudrun { :opening } else { :kitchen(cook) }
+  live screen: Screen = if cook == :gudrun { :first_loaf } else { :kitchen(cook) }
 
   <button
     class="plain relative"

@@ -8,7 +8,8 @@ import ./family { Decision, Outcome, record, replay }
 import ./turn { Turn }
 import ./words { listed }
 
-pub type Screen = opening | kitchen(Cook) | reunion
+// `first_loaf` is the opening as it's seen again later, with the loaf already dug up.
+pub type Screen = opening | first_loaf | kitchen(Cook) | reunion
 
 data Saved is Json { decisions: List<Decision> = [] }
 
@@ -44,7 +45,7 @@ fn warn(text: Str) { toasts.show(text, kind: :warning, duration: 15s) }
 
 pub fn is_open(wanted: Screen) -> Bool {
   match wanted {
-    :opening => true
+    :opening | :first_loaf => true
     :kitchen(cook) => @family.knowledge_of(cook) is not none
     :reunion => @family.next_cook() is none
   }

@@ -8,7 +8,7 @@ import ./recipe_card { RecipeCard }
 
 pub view Opening() {
   // Somebody who comes back to look at the first loaf doesn't have to wait for it again.
-  var hour: Hour = if game.latest == :opening { :dusk } else { :morning }
+  var hour: Hour = if game.screen == :first_loaf { :morning } else { :dusk }
 
   action bake_overnight() {
     skip if running
