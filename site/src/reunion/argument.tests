@@ -2,6 +2,7 @@ import ../cooks { cousins }
 import ../helpers { guests_of, possible_turns, random_game, recipe_with, sample_game }
 import ../recipe { Part, Recipe }
 import ../tasting { taste }
+import ./scores { Feat }
 
 test "whatever was chosen, everyone picks a quarrel, and two of them agree on something" (
   seed: u64,
@@ -204,4 +205,24 @@ test "cousins who agree on one of Guðrún's own steps are told that they're rig
     "Well, Theo, Hana and I agree that she gave it twelve hours."
   )
   expect exchange.aside == "For once, it is."
+}
+
+test "cousins whose cards say the same agree, even if two different cooks wrote it" {
+  // Einar thinks of a low oven as Helga did, and writes it on the card that reaches Theo.
+  var game = sample_game()
+  game[2].recipe.heat = :low_oven
+  game[2].writing = :change(:heat)
+  game[4].recipe.heat = :low_oven
+  game[10].recipe.heat = :low_oven
+  game[11].recipe = recipe_with([:pipes])
+  game[11].writing = :change(:heat)
+
+  guests = guests_of(game)
+  exchange = argument(guests)[4]
+  expect exchange.remarks[0].text
+    == "Well, Wren, Theo and I agree that she used a low oven. So that much is certain."
+  expect exchange.aside
+    == "She never did. Helga used a low oven in 1946, because the ground in Winnipeg is cold. "
+      + "Einar used a low oven in 1949, because the ground in Hull is cold."
+  expect Feat.majority.is_done(guests)
 }
