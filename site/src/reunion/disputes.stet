@@ -122,6 +122,10 @@ spec fn explains(note: Note, step: Step) -> Bool {
   note.by == step.by and note.trouble.part == step.way.part
 }
 
+spec fn swears_by(guest: Turn, way: Way) -> Bool {
+  guest.made.get(way.part).step.way == way and inherited(guest, way.part)
+}
+
 // A step that several cousins inherited, and so are certain of.
 pub data Alliance { step: Step, members: List<Cook> }
 
@@ -133,6 +137,13 @@ pub fn alliance(guests: [Turn]) -> Alliance? {
       any guest in guests {
         guest.cook == member and guest.made.get(found.step.way.part).step == found.step
       }
+    }
+  }
+
+  // Nobody who inherited the same way is left out, whoever first thought of it.
+  claim if result is some(found) {
+    every guest in guests {
+      if swears_by(guest, found.step.way) { found.members.has(guest.cook) }
     }
   }
 

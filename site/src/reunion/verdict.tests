@@ -1,6 +1,7 @@
 import test_tabs { css }
 import ../helpers { guests_of, random_game, sample_game }
 import ../playing { click_each, open_with }
+import ../recipe { Way }
 import ../tasting { taste }
 
 test "the first loaf is shown after a verdict, with how near each cousin came" with test_tabs {
@@ -55,4 +56,22 @@ test "a disaster takes both a raw loaf and a burnt one" (seed: u64) {
   expect Feat.disaster.is_done(guests)
     == (tastings.any(it => it.color == "Charred black")
       and tastings.any(it => it.texture.starts_with("Raw")))
+}
+
+// Whether a cousin bakes this way, and had it from their card or their memory.
+fn follows(guest: Turn, way: Way) -> Bool {
+  guest.recipe().get(way.part) == way
+    and (guest.knew.card.lines.get(way.part).way == way
+      or guest.knew.memory.get(way.part)?.way == way)
+}
+
+// Only a few games in a hundred have a workaround that was thought of twice, so this plays many.
+test "a majority takes three cousins who follow the same workaround" {
+  set_time_limit(120s)
+  workarounds = Way.all.filter(way => way != first_recipe.get(way.part))
+  for seed in 0..500 {
+    guests = guests_of(random_game(u64(seed)))
+    expect Feat.majority.is_done(guests)
+      == workarounds.any(way => guests.count(guest => follows(guest, way)) >= 3)
+  }
 }
