@@ -112,3 +112,5 @@ pub const first_recipe: Recipe = Parts {
   heat: :ground,
   time: :overnight,
 }
+
+pub fn Way.is_workaround(self) -> Bool { self != first_recipe.get(@part) }

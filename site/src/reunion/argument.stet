@@ -102,19 +102,20 @@ fn ruling(accuser: Cook, mine: Step, accused: Cook, theirs: Step) -> Text {
 }
 
 fn agreement(found: Alliance) -> Exchange {
-  speaker = found.members[0]
-  allies = listed(found.members[1..].map(member => member.called) + ["I"])
+  speaker = found.members[0].cook
+  allies = listed(found.members[1..].map(member => member.cook.called) + ["I"])
+  steps = Set.of(found.members.map(member => member.made.get(found.way.part).step))
   Exchange {
     remarks: [
       Remark {
         speaker,
-        text: "Well, {allies} agree that she {did(found.step.way)}. So that much is certain.",
+        text: "Well, {allies} agree that she {did(found.way)}. So that much is certain.",
       },
     ],
-    aside: if found.step.by == :gudrun {
-      "For once, it is."
+    aside: if found.way.is_workaround() {
+      "She never did. {steps.map(origin).join(" ")}"
     } else {
-      "She never did. {origin(found.step)}"
+      "For once, it is."
     },
   }
 }

@@ -196,13 +196,9 @@ test "the narrator says who is right, if anyone is" {
 }
 
 test "cousins who agree on one of Guðrún's own steps are told that they're right" {
-  exchange = agreement(Alliance {
-    step: Step { way: :overnight, by: :gudrun },
-    members: [:wren, :theo, :hana],
-  })
-
+  exchange = agreement(Alliance { way: :soda, members: guests_of(sample_game())[1..] })
   expect exchange.remarks[0].text.starts_with(
-    "Well, Theo, Hana and I agree that she gave it twelve hours."
+    "Well, Theo, Hana and I agree that she used baking soda."
   )
   expect exchange.aside == "For once, it is."
 }

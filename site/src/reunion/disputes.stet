@@ -1,6 +1,6 @@
 // Works out what the cousins argue about.
 import ../card { Note, Step }
-import ../cooks { Cook, trouble_with }
+import ../cooks { trouble_with }
 import ../recipe { Part, Way }
 import ../turn { Turn }
 
@@ -126,34 +126,26 @@ spec fn swears_by(guest: Turn, way: Way) -> Bool {
   guest.made.get(way.part).step.way == way and inherited(guest, way.part)
 }
 
-// A step that several cousins inherited, and so are certain of.
-pub data Alliance { step: Step, members: List<Cook> }
+// A way that several cousins inherited, and so are certain of. They can't tell whether they all
+// have it from the same cook.
+pub data Alliance { way: Way, members: List<Turn> }
 
-// Returns the widest agreement on a workaround, or failing that on a step of Guðrún's.
+// Returns the widest agreement on a workaround, or failing that on a way of Guðrún's.
 pub fn alliance(guests: [Turn]) -> Alliance? {
-  // Nobody is said to agree to a step that they don't take.
+  // Those who agree are just those who inherited that way and take it, whoever first thought of it.
   claim if result is some(found) {
-    found.members.size >= 2 and every member in found.members {
-      any guest in guests {
-        guest.cook == member and guest.made.get(found.step.way.part).step == found.step
-      }
+    found.members.size >= 2 and every guest: Turn {
+      found.members.has(guest) == (guests.has(guest) and swears_by(guest, found.way))
     }
   }
 
-  // Nobody who inherited the same way is left out, whoever first thought of it.
-  claim if result is some(found) {
-    every guest in guests {
-      if swears_by(guest, found.step.way) { found.members.has(guest.cook) }
-    }
-  }
-
-  steps = guests.flat_map(guest => Part.all.map(part => guest.made.get(part).step))
-  steps
-    .map(step => Alliance { step, members: followers(guests, step) })
+  ways = guests.flat_map(guest => Part.all.map(part => guest.made.get(part).step.way))
+  ways
+    .map(way => Alliance { way, members: followers(guests, way) })
     .filter(found => found.members.size >= 2)
-    .max_by(found => (found.step.by != :gudrun, found.members.size))
+    .max_by(found => (found.way.is_workaround(), found.members.size))
 }
 
-fn followers(guests: [Turn], step: Step) -> List<Cook> {
-  guests.filter(guest => guest.made.get(step.way.part).step == step).map(guest => guest.cook)
+fn followers(guests: [Turn], way: Way) -> List<Turn> {
+  guests.filter(guest => guest.made.get(way.part).step.way == way and believes_in(guest, way.part))
 }

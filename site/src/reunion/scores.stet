@@ -28,7 +28,7 @@ pub fn Feat.is_done(self, guests: [Turn]) -> Bool {
     :homecoming => guests.any(guest => guest.recipe() == first_recipe)
     :hearsay => guests.any(guest => Part.all.any(part => guest.made.get(part).source == :memory))
     :majority =>
-      alliance(guests) is some(found) and found.step.by != :gudrun and found.members.size >= 3
+      alliance(guests) is some(found) and found.way.is_workaround() and found.members.size >= 3
     :patchwork =>
       guests.any(guest => Part.all.count(part => guest.card.lines.get(part).by != :gudrun) >= 5)
     :disaster => guests.any(guest => bake(guest.recipe()).is_burnt)
