@@ -231,3 +231,12 @@ test "a raw loaf is drawn with a wet middle, and a burnt one with a black crust"
   expect tab.count(css(".risen .raw-middle")) == 0
   expect tab.attribute(css(".risen .crumb"), "stroke") == "hsl(20 14% 10%)"
 }
+
+test "a child isn't said to never know a way that their own kitchen then offers" {
+  tab = open_with(sample_game()[..3])
+  tab.click("Einar, 1949")
+  expect tab.texts(css(".legacy li"))[1]
+    == "Peter won't see that part done, and won't learn “a pan of steam” from Einar."
+  tab.click("Peter, 1976")
+  expect tab.is_visible("A pan of steam")
+}

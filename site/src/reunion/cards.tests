@@ -92,3 +92,15 @@ test "every line of every final card shows the author, hands and habit that the 
     }
   }
 }
+
+test "a habit isn't said to have never been written down while it's on the next card" {
+  var game = sample_game()
+  game[10].recipe.heat = :low_oven  // Theo thinks of it for himself, and writes about his bananas.
+  tab = open_with(game)
+  expect tab.is_visible("Helga wrote this in Winnipeg, in 1946.")
+  click_each(tab, ["Bake in the lowest oven, 110°C", "Theo's card"])
+  expect tab.texts(css(".unwritten")) == [
+    "But that isn't what Theo does. “Bake in the lowest oven, 110°C” never reached this card. "
+      + "Theo began it in 2024, because the ground in Lisbon is cold.",
+  ]
+}
