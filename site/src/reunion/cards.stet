@@ -66,13 +66,13 @@ view Provenance(family: Family, turn: Turn, part: Part) {
       </p>
       <p class="prose">{aftermath(@line)}</p>
     }
-    if @made != @line {
-      <p class="prose unwritten">
-        "But that isn't what {turn.cook.called} does. “{@made.way.line}” was never written down. "
-        "{@made.by.called} began it in {@made.by.year}, because {cause(@made)}."
-      </p>
-    }
+    if @made != @line { <p class="prose unwritten">{unwritten(turn.cook, @made)}</p> }
   </div>
+}
+
+fn unwritten(cook: Cook, habit: Step) -> Text {
+  "But that isn't what {cook.called} does. “{habit.way.line}” was never written down. "
+    + "{habit.by.called} began it in {habit.by.year}, because {cause(habit)}."
 }
 
 fn aftermath(step: Step) -> Text {

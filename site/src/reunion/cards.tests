@@ -1,5 +1,5 @@
 import test_tabs { css }
-import ../family { Decision }
+import ../family { Decision, replay }
 import ../helpers { random_game, sample_game }
 import ../playing { click_each, open_with }
 import ../recipe { first_recipe }
@@ -103,4 +103,22 @@ test "a habit isn't said to have never been written down while it's on the next 
     "But that isn't what Theo does. “Bake in the lowest oven, 110°C” never reached this card. "
       + "Theo began it in 2024, because the ground in Lisbon is cold.",
   ]
+}
+
+test "what's said of a habit is true of its words, whoever else thought of them" (seed: u64) {
+  family = replay(random_game(seed))
+  for cousin in cousins {
+    for part in Part.all {
+      (card, habit) = (family.turns[cousin].card, family.turns[cousin].made.get(part).step)
+      if habit == card.lines.get(part) { continue }
+      holders = Cook.all.filter(cook => family.turns[cook].card.lines.get(part).way == habit.way)
+      said = unwritten(cousin, habit)
+      if said.contains("was never written down") {
+        expect holders.is_empty()
+      } else {
+        expect said.contains("never reached this card")
+        expect not holders.any(holder => cousin.comes_from(holder))
+      }
+    }
+  }
 }
