@@ -106,8 +106,9 @@ spec fn thought_of(family: Family, part: Part, step: Step) -> Bool {
     and trouble_with(step.by, part) == some(trouble)
 }
 
-// A habit is a step that a cook bakes and their card doesn't have. It's on nobody's card, and came
-// down from the cook who began it through children who each watched it done and did the same.
+// A habit is a step that a cook bakes and their card doesn't have. It came down from the cook who
+// began it through children who each watched it done and did the same. No card has it as that
+// cook's line, though someone else may have thought of the same way and written it.
 pub proof fn every_habit_traces(family: Family, cook: Cook, part: Part) {
   require family.turns.has(cook)
 

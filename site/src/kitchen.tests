@@ -43,7 +43,7 @@ test "a reason goes in the margin in place of the change, and the page says who 
   expect tab.texts(css(".recipe-card .note")) == ["No rye to be had, with the war."]
   expect tab.texts(css(".legacy li")) == [
     "Helga will remember “Iceland moss”, though it isn't on the card.",
-    "Einar won't see that part done, and will never know about “Iceland moss”.",
+    "Einar won't see that part done, and won't learn “Iceland moss” from Sigga.",
   ]
 }
 
@@ -213,7 +213,7 @@ test "each question is the cook's own, and each note sits under its own line" {
   expect tab.texts(css(".legacy li")) == [
     "Theo will remember “raisins”, though it isn't on the card.",
     "Theo will read “a rice cooker”, and take it for the way it's always been.",
-    "Hana won't see that part done, and will never know about “raisins”.",
+    "Hana won't see that part done, and won't learn “raisins” from Joanne.",
     "Hana will read “a rice cooker”, and take it for the way it's always been.",
   ]
 }

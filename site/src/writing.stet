@@ -79,6 +79,7 @@ fn fate(turn: Turn, child: Cook, part: Part) -> Text {
   } else if knows.memory.get(part) is not none {
     "{child.called} will remember “{way.label}”, though it isn't on the card."
   } else {
-    "{child.called} won't see that part done, and will never know about “{way.label}”."
+    "{child.called} won't see that part done, and won't learn “{way.label}” "
+      + "from {turn.cook.called}."
   }
 }

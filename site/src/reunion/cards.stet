@@ -66,12 +66,15 @@ view Provenance(family: Family, turn: Turn, part: Part) {
       </p>
       <p class="prose">{aftermath(@line)}</p>
     }
-    if @made != @line { <p class="prose unwritten">{unwritten(turn.cook, @made)}</p> }
+    if @made != @line {
+      <p class="prose unwritten">{unwritten(turn.cook, @made)}</p>
+    }
   </div>
 }
 
+// Another cook may have thought of the same way and written it, so this speaks only of one card.
 fn unwritten(cook: Cook, habit: Step) -> Text {
-  "But that isn't what {cook.called} does. “{habit.way.line}” was never written down. "
+  "But that isn't what {cook.called} does. “{habit.way.line}” never reached this card. "
     + "{habit.by.called} began it in {habit.by.year}, because {cause(habit)}."
 }
 

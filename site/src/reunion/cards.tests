@@ -31,7 +31,7 @@ test "a line that its owner doesn't follow says what they do instead" {
   expect tab.texts(css(".provenance h3")) == ["Guðrún wrote this in Laugarvatn, in 1894."]
   expect tab.count(css(".chain li")) == 6
   expect tab.texts(css(".unwritten")) == [
-    "But that isn't what Theo does. “Salt, and two fistfuls of raisins” was never written down. Peter began it in 1976, because a five-year-old wouldn't eat it.",
+    "But that isn't what Theo does. “Salt, and two fistfuls of raisins” never reached this card. Peter began it in 1976, because a five-year-old wouldn't eat it.",
   ]
 
   // The same part stays selected, so that it can be compared from card to card.
@@ -85,7 +85,7 @@ test "every line of every final card shows the author, hands and habit that the 
       } else {
         by = beginner(elders, part)
         expect tab.texts(css(".unwritten")) == [
-          "But that isn't what {cousin.called} does. “{baked.line}” was never written down. "
+          "But that isn't what {cousin.called} does. “{baked.line}” never reached this card. "
             + "{by.called} began it in {by.year}, because {cause(Step { way: baked, by })}.",
         ]
       }
@@ -112,13 +112,8 @@ test "what's said of a habit is true of its words, whoever else thought of them"
       (card, habit) = (family.turns[cousin].card, family.turns[cousin].made.get(part).step)
       if habit == card.lines.get(part) { continue }
       holders = Cook.all.filter(cook => family.turns[cook].card.lines.get(part).way == habit.way)
-      said = unwritten(cousin, habit)
-      if said.contains("was never written down") {
-        expect holders.is_empty()
-      } else {
-        expect said.contains("never reached this card")
-        expect not holders.any(holder => cousin.comes_from(holder))
-      }
+      expect unwritten(cousin, habit).contains("“{habit.way.line}” never reached this card.")
+      expect not holders.any(holder => cousin.comes_from(holder))
     }
   }
 }

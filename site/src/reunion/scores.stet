@@ -17,7 +17,7 @@ pub fn likeness(recipe: Recipe) -> Int {
 
 pub table Feat | goal: Str {
   homecoming   | "Bring Guðrún's loaf to the reunion, with nothing changed"
-  hearsay      | "Bring a habit that was handed down, but never written down"
+  hearsay      | "Bring a habit that was handed down, but never reached the card"
   majority     | "Have three cousins inherit the same workaround"
   patchwork    | "Cover five of the eight lines on one card"
   disaster     | "Serve one loaf burnt and another raw"
