@@ -40,7 +40,13 @@ pub fn Draft.questions(self) -> List<Part> {
     .sorted_by(part => @offered(part)[0].source is :idea(_))
 }
 
-pub fn Draft.pick(edit self, way: Way) { @picked.get(way.part) = way }
+pub fn Draft.pick(edit self, way: Way) {
+  // A fair answer is taken, and no other answer changes.
+  claim if may_use(@cook, @knew, way) { @chosen(way.part)?.step.way == way }
+  claim every part: Part { part == way.part or @chosen(part) == (old self).chosen(part) }
+
+  @picked.get(way.part) = way
+}
 
 pub fn Draft.write(edit self, writing: Writing) { @writing = writing }
 

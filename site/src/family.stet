@@ -71,6 +71,13 @@ spec fn is_as_decided(turn: Turn, decision: Decision) -> Bool {
     and every part: Part { turn.made.get(part).step.way == decision.recipe.get(part) }
 }
 
+spec fn is_due(family: Family, decisions: [Decision], at: Int) -> Bool {
+  decision = decisions[at]
+  family.knowledge_of(decision.cook) is some(knew)
+    and is_allowed(decision.cook, knew, decision.recipe, decision.writing)
+    and every later in at..decisions.size { decision.cook.parent != decisions[later].cook }
+}
+
 // Saved decisions may have been edited by hand, so any that break the rules are left out.
 pub fn replay(decisions: [Decision]) -> Family {
   // Nobody is given a turn that wasn't saved.
@@ -78,10 +85,19 @@ pub fn replay(decisions: [Decision]) -> Family {
     cook == :gudrun or any decision in decisions { is_as_decided(turn, decision) }
   }
 
+  // No saved turn is lost if it's fair, and was saved after its parent's.
+  claim every at in 0..decisions.size {
+    if is_due(result, decisions, at) { result.turns.has(decisions[at].cook) }
+  }
+
   var family = Family()
   for done, decision in decisions {
     invariant every cook, turn in family.turns {
       cook == :gudrun or any earlier in decisions[..done] { is_as_decided(turn, earlier) }
+    }
+
+    invariant every at in 0..done {
+      if is_due(family, decisions, at) { family.turns.has(decisions[at].cook) }
     }
 
     family.add(decision) catch _ { continue }
