@@ -10,7 +10,7 @@ import ./recipe { Recipe }
 // cousins who come from them.
 fn across(cook: Cook) -> F64 {
   below = cousins.filter(cousin => cousin.comes_from(cook))
-  columns = below.sum(cousin => cousins.find(cousin) else 0)
+  columns = below.sum(cousin => cousins.find(cousin) else panic("these are all cousins"))
   (F64(columns) / F64(below.size) + 0.5) * 100.0 / F64(cousins.size)
 }
 

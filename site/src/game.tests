@@ -138,3 +138,21 @@ test "whatever another tab saves, a half-made turn stays if its cook inherits th
     expect tab.texts(css(".option:has(:checked) strong")) == chosen
   }
 }
+
+const first_save =
+  `{"decisions":[{"cook":"sigga","recipe":{"flour":"moss","sweet":"sugar","leaven":"soda",`
+    + `"extra":"salt","liquid":"sour_milk","vessel":"pot","heat":"ground","time":"overnight"},`
+    + `"writing":{"reason":"flour"}}]}`
+
+test "a turn is saved in the form that players' browsers already hold" {
+  expect json.decode<Saved>(first_save).decisions == sample_game()[..1]
+  expect json.encode(Saved { decisions: sample_game()[..1] }) == first_save
+}
+
+test "the reunion closes cleanly when another tab takes back a cousin's turn" {
+  tab = open_with(sample_game())
+  click_each(tab, ["Theo's card", "Theo's"])
+  (kept, next) = each((0, "The Way Grandmother Made It"), (10, "Theo, Lisbon, 2024"))
+  save_elsewhere(tab, sample_game()[..kept])
+  expect heading(tab) == next
+}

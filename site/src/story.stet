@@ -123,7 +123,7 @@ pub fn cause(step: Step) -> Text {
     some(:celiac) => "Sam can't have gluten"
     some(:weaning) => "the baby couldn't have sugar"
     some(:no_kitchen) => "her room had no kitchen"
-    none => "that was how she made it"
+    none => panic("only a workaround has a cause")
   }
 }
 

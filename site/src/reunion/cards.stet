@@ -13,7 +13,7 @@ pub view Cards(family: Family) {
   var owner = Cook.mateo
   var pressed: Part? = none
 
-  turn = family.turns.get(@owner) else return
+  turn = family.turns[@owner]
   part = @pressed else oldest_change(turn)
 
   <tabs.Tabs
@@ -59,7 +59,8 @@ view Provenance(family: Family, turn: Turn, part: Part) {
       <p class="prose">
         "It's one of the first eight lines, and on this card nobody has covered it."
       </p>
-    } else if family.turns.get(@line.by) is some(author) {
+    } else {
+      author = family.turns[@line.by]
       <p class="prose">
         "It covers “{author.knew.card.lines.get(part).way.line}”. The card had no room to say that "
         "it was because {cause(@line)}."

@@ -10,7 +10,7 @@ import ./table_talk { TableTalk }
 import ./verdict { Judgment }
 
 pub view Reunion(family: Family) {
-  live guests = cousins.filter_map(cousin => family.turns.get(cousin))
+  live guests = cousins.map(cousin => family.turns[cousin])
 
   <article class="reunion">
     <header>

@@ -64,7 +64,7 @@ view Reckoning(guests: [Turn], verdict: Verdict) {
 }
 
 fn response(guests: [Turn], verdict: Verdict) -> Text {
-  best = guests.map(guest => likeness(guest.recipe())).max() else 0
+  best = guests.map(guest => likeness(guest.recipe())).max() else panic("the reunion has guests")
   nearest = guests.filter(guest => likeness(guest.recipe()) == best).map(guest => guest.cook)
   names = listed(nearest.map(cook => cook.called))
   match verdict {
