@@ -48,7 +48,14 @@ pub fn Draft.pick(edit self, way: Way) {
   @picked.get(way.part) = way
 }
 
-pub fn Draft.write(edit self, writing: Writing) { @writing = writing }
+pub fn Draft.write(edit self, writing: Writing) {
+  // A fair writing finishes the turn.
+  claim if (old self).recipe() is some(recipe) and is_allowed(@cook, @knew, recipe, writing) {
+    @turn()?.writing == writing
+  }
+
+  @writing = writing
+}
 
 // A part that can only be done in one way needs no picking.
 pub fn Draft.chosen(self, part: Part) -> Choice? {

@@ -71,6 +71,7 @@ spec fn is_as_decided(turn: Turn, decision: Decision) -> Bool {
     and every part: Part { turn.made.get(part).step.way == decision.recipe.get(part) }
 }
 
+// Whether a saved decision is fair in this family, and none of its parent's comes after it.
 spec fn is_due(family: Family, decisions: [Decision], at: Int) -> Bool {
   decision = decisions[at]
   family.knowledge_of(decision.cook) is some(knew)
