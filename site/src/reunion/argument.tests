@@ -122,6 +122,62 @@ test "a complaint doesn't go against the tasting notes, as these once did" {
   expect fault_in([:steamer], []) == "is close, but something's off"
 }
 
+// A turn in which this cousin bakes the first recipe, with just these changes.
+fn baking(cousin: Cook, changes: [Way]) -> Turn {
+  possible_turns(cousin).first_where(turn => turn.recipe() == recipe_with(changes))
+    else panic("{cousin.called} can't bake that")
+}
+
+// The first sentence of a quarrel, which is the same whatever part it goes on to be about.
+fn opening_words(accuser: Turn, accused: Turn) -> Text {
+  exchange = quarrel([accuser, accused], Dispute { accuser: 0, accused: 1, part: :heat }, 0)
+  exchange.remarks[0].text.cut('.').0
+}
+
+test "a loaf that's low and dense isn't too fluffy, even beside a flat one" {
+  (mateo, wren) = (baking(:mateo, [:unleavened, :low_oven]), baking(:wren, [:buckwheat, :steamer]))
+  expect taste(mateo.recipe()).rise.starts_with("Flat as a brick")
+  expect taste(wren.recipe()).rise.starts_with("Low and dense")
+  expect opening_words(mateo, wren) == "Wren, yours is taller than mine"
+}
+
+test "a loaf that's well risen is too fluffy beside a low one" {
+  (wren, hana) = (baking(:wren, [:cornmeal, :steamer]), baking(:hana, []))
+  expect taste(wren.recipe()).rise.starts_with("Low and dense")
+  expect taste(hana.recipe()).rise.starts_with("Well risen")
+  expect opening_words(wren, hana) == "Hana, yours is too fluffy"
+}
+
+test "a loaf that's nearly black isn't too pale, even beside a charred one" {
+  mateo = baking(:mateo, [:egg_whites, :coffee_can, :hot_oven])
+  wren = baking(:wren, [:buckwheat, :hot_oven])
+  expect taste(mateo.recipe()).color == "Charred black"
+  expect taste(wren.recipe()).color == "Nearly black"
+  expect opening_words(mateo, wren) == "Wren, yours is paler than mine"
+}
+
+test "a firm loaf can be too dry" {
+  (hana, theo) = (baking(:hana, []), baking(:theo, [:dates, :low_oven]))
+  expect taste(hana.recipe()).texture.starts_with("Moist")
+  expect taste(theo.recipe()).texture.starts_with("Firm")
+  expect opening_words(hana, theo) == "Theo, yours is too dry"
+}
+
+test "a firm loaf isn't too damp, even beside a crumbly one" {
+  (mateo, hana) = (baking(:mateo, [:egg_whites, :hot_oven]), baking(:hana, [:cocoa]))
+  expect taste(mateo.recipe()).texture.starts_with("Crumbly")
+  expect taste(hana.recipe()).texture.starts_with("Firm")
+  expect opening_words(mateo, hana) == "Hana, yours is damper than mine"
+}
+
+test "a loaf that's barely sweet isn't far too sweet, even beside a savory one" {
+  theo = baking(:theo, [:unsweetened, :slow_cooker])
+  hana = baking(:hana, [:carrot, :water_bath])
+  expect taste(theo.recipe()).taste.starts_with("Savory")
+  expect taste(hana.recipe()).taste.starts_with("Barely sweet")
+  expect opening_words(theo, hana) == "Hana, yours is sweeter than mine"
+}
+
 test "of several differences, the widest is the one complained of" {
   // Wheat takes 20 from the darkness and adds 33 to the rise.
   expect fault_in([:wheat], []) == "is too fluffy"
