@@ -28,6 +28,16 @@ pub fn Scale.step(self, loaf: Loaf) -> Int {
   }
 }
 
+// What the tasting notes call a loaf on this scale.
+pub spec fn Scale.words(self, loaf: Loaf) -> Text {
+  match self {
+    :color => color(loaf)
+    :rise => height(loaf.rise).words
+    :crumb => crumb(loaf).words
+    :sweetness => sweetness(loaf.sweetness).words
+  }
+}
+
 // A loaf that's darker, taller, wetter or sweeter is never put lower on that scale.
 pub proof fn the_words_keep_order(less: Loaf, more: Loaf) {
   claim if less.darkness <= more.darkness and not less.is_burnt {

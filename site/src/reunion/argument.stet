@@ -5,6 +5,7 @@ import ../cooks { Cook }
 import ../loaf { Loaf, bake }
 import ../recipe { Way }
 import ../story { cause, margin_text }
+import ../tasting { Scale }
 import ../turn { Turn }
 import ../words { listed }
 import ./complaint { complaint }
@@ -38,6 +39,27 @@ fn quarrel(guests: [Turn], dispute: Dispute, round: Size) -> Exchange {
 }
 
 fn fault(mine: Loaf, theirs: Loaf) -> Text {
+  spec color = Scale.color.words(theirs)
+  spec rise = Scale.rise.words(theirs)
+  spec crumb = Scale.crumb.words(theirs)
+  spec sweetness = Scale.sweetness.words(theirs)
+
+  // No complaint says the opposite of the tasting notes on the loaf that it's about.
+  claim match result {
+    "is too dark" => color is "Peat brown" | "Chestnut brown" | "Rust brown" | "Nearly black"
+    "is too pale" => color is "Putty gray" | "Pale as oatmeal" | "Straw yellow"
+      or color is "Driftwood gray" | "Hazel brown" | "Amber"
+    "is too fluffy" => rise is "Well risen" | "Tall and springy"
+    "is too dense" => rise is "Flat as a brick" | "Low and dense"
+    "is too damp" => crumb is "Moist" | "Sticky as pudding"
+    "is too dry" => crumb is "Dry as a rusk" | "Crumbly" | "Firm"
+    "is far too sweet" => sweetness is "sweet" | "sweet as cake"
+    "isn't sweet enough" => sweetness is "savory" | "barely sweet"
+    "is raw in the middle" => crumb == "Raw and gummy in the middle"
+    "is burnt" => color == "Charred black"
+    else => true
+  }
+
   match complaint(mine, theirs) {
     :raw => "is raw in the middle"
     :burnt => "is burnt"

@@ -39,7 +39,18 @@ test "a complaint is true of the two loaves" {
 }
 
 // A loaf, and where its tasting notes put it on each scale, going by the words alone.
-data Tasted { loaf: Loaf, color: Int, rise: Int, crumb: Int, sweetness: Int, is_soapy: Bool }
+data Tasted {
+  loaf: Loaf,
+  color: Int,
+  rise: Int,
+  crumb: Int,
+  sweetness: Int,
+  is_dark: Bool,
+  is_fluffy: Bool,
+  is_damp: Bool,
+  is_sweet: Bool,
+  is_soapy: Bool,
+}
 
 const colors: List<List<Text>> = [
   ["Putty gray", "Pale as oatmeal", "Straw yellow"],
@@ -62,23 +73,36 @@ fn tasted(recipe: Recipe) -> Tasted {
     rise: rank(words.rise, ["Flat", "Low", "Well risen", "Tall"]),
     crumb: rank(words.texture, ["Dry", "Crumbly", "Firm", "Moist", "Sticky", "Raw"]),
     sweetness: rank(words.taste, ["Savory", "Barely sweet", "Sweet", "Sweet as cake"]),
+    is_dark: words.color is "Peat brown" | "Chestnut brown" | "Rust brown" | "Nearly black",
+    is_fluffy: words.rise.starts_with("Well risen") or words.rise.starts_with("Tall"),
+    is_damp: words.texture.starts_with("Moist") or words.texture.starts_with("Sticky"),
+    is_sweet: words.taste.starts_with("Sweet"),
     is_soapy: words.taste.contains("soapy"),
   }
 }
 
+// Just one of the two wordings of a difference fits any pair of loaves.
 fn is_borne_out(complaint: Str, mine: Tasted, theirs: Tasted) -> Bool {
   match complaint {
     "is raw in the middle" => theirs.crumb == 5 and mine.crumb != 5
     "is burnt" => theirs.color == 4 and mine.color != 4
     "tastes of soap" => theirs.is_soapy and not mine.is_soapy
-    "is too dark" => theirs.color > mine.color
-    "is too pale" => theirs.color < mine.color
-    "is too fluffy" => theirs.rise > mine.rise
-    "is too dense" => theirs.rise < mine.rise
-    "is too damp" => theirs.crumb > mine.crumb
-    "is too dry" => theirs.crumb < mine.crumb
-    "is far too sweet" => theirs.sweetness > mine.sweetness
-    "isn't sweet enough" => theirs.sweetness < mine.sweetness
+    "is too dark" => theirs.color > mine.color and theirs.is_dark
+    "is darker than mine" => theirs.color > mine.color and not theirs.is_dark
+    "is too pale" => theirs.color < mine.color and not theirs.is_dark
+    "is paler than mine" => theirs.color < mine.color and theirs.is_dark
+    "is too fluffy" => theirs.rise > mine.rise and theirs.is_fluffy
+    "is taller than mine" => theirs.rise > mine.rise and not theirs.is_fluffy
+    "is too dense" => theirs.rise < mine.rise and not theirs.is_fluffy
+    "is flatter than mine" => theirs.rise < mine.rise and theirs.is_fluffy
+    "is too damp" => theirs.crumb > mine.crumb and theirs.is_damp
+    "is damper than mine" => theirs.crumb > mine.crumb and not theirs.is_damp
+    "is too dry" => theirs.crumb < mine.crumb and not theirs.is_damp
+    "is drier than mine" => theirs.crumb < mine.crumb and theirs.is_damp
+    "is far too sweet" => theirs.sweetness > mine.sweetness and theirs.is_sweet
+    "is sweeter than mine" => theirs.sweetness > mine.sweetness and not theirs.is_sweet
+    "isn't sweet enough" => theirs.sweetness < mine.sweetness and not theirs.is_sweet
+    "is less sweet than mine" => theirs.sweetness < mine.sweetness and theirs.is_sweet
     "is close, but something's off" => (theirs.color, theirs.rise, theirs.crumb, theirs.sweetness)
       == (mine.color, mine.rise, mine.crumb, mine.sweetness)
     else => false
