@@ -28,6 +28,16 @@ pub fn Scale.step(self, loaf: Loaf) -> Int {
   }
 }
 
+// Whether the words for a loaf call it dark, fluffy, damp or sweet, and not the opposite.
+pub fn Scale.is_high(self, loaf: Loaf) -> Bool {
+  match self {
+    :color => depth(loaf) is :dark | :black | :charred
+    :rise => height(loaf.rise) is :risen | :tall
+    :crumb => crumb(loaf) is :moist | :sticky | :raw
+    :sweetness => sweetness(loaf.sweetness) is :sweet | :cake
+  }
+}
+
 // What the tasting notes call a loaf on this scale.
 pub spec fn Scale.words(self, loaf: Loaf) -> Text {
   match self {

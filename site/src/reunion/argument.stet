@@ -64,16 +64,34 @@ fn fault(mine: Loaf, theirs: Loaf) -> Text {
     :raw => "is raw in the middle"
     :burnt => "is burnt"
     :soapy => "tastes of soap"
-    :too_much(:color) => "is too dark"
-    :too_little(:color) => "is too pale"
-    :too_much(:rise) => "is too fluffy"
-    :too_little(:rise) => "is too dense"
-    :too_much(:crumb) => "is too damp"
-    :too_little(:crumb) => "is too dry"
-    :too_much(:sweetness) => "is far too sweet"
-    :too_little(:sweetness) => "isn't sweet enough"
+    :more(scale) => excess(scale, scale.is_high(theirs))
+    :less(scale) => shortfall(scale, scale.is_high(theirs))
     :close => "is close, but something's off"
   }
+}
+
+// A loaf is only said to have too much or too little of something if its own tasting notes bear
+// that out. Otherwise, the cousin compares it with their own.
+table excess(scale: Scale, is_high: Bool) -> Str {
+  :color     | true  => "is too dark"
+  :color     | false => "is darker than mine"
+  :rise      | true  => "is too fluffy"
+  :rise      | false => "is taller than mine"
+  :crumb     | true  => "is too damp"
+  :crumb     | false => "is damper than mine"
+  :sweetness | true  => "is far too sweet"
+  :sweetness | false => "is sweeter than mine"
+}
+
+table shortfall(scale: Scale, is_high: Bool) -> Str {
+  :color     | false => "is too pale"
+  :color     | true  => "is paler than mine"
+  :rise      | false => "is too dense"
+  :rise      | true  => "is flatter than mine"
+  :crumb     | false => "is too dry"
+  :crumb     | true  => "is drier than mine"
+  :sweetness | false => "isn't sweet enough"
+  :sweetness | true  => "is less sweet than mine"
 }
 
 fn did(way: Way) -> Text {

@@ -29,7 +29,8 @@ test "a complaint is true of the two loaves" {
   expect fault_in([:three_hours], []) == "is raw in the middle"
   expect fault_in([:hot_oven, :all_day], []) == "is burnt"
   expect fault_in([:water], []) == "tastes of soap"
-  expect fault_in([:cocoa], []) == "is too dark" and fault_in([], [:cocoa]) == "is too pale"
+  expect fault_in([:cocoa], []) == "is too dark" and fault_in([], [:cocoa]) == "is paler than mine"
+  expect fault_in([:saccharin], []) == "is too pale"
   expect fault_in([:unleavened], []) == "is too dense"
     and fault_in([], [:unleavened]) == "is too fluffy"
   expect fault_in([:low_oven, :loaf_pan], []) == "is too dry"
@@ -135,7 +136,7 @@ test "a complaint is of the accused's loaf, as the accuser sees it" (seed: u64) 
 test "a complaint doesn't go against the tasting notes, as these once did" {
   // Theirs has the darker crumb, but mine is charred black.
   dried: List<Way> = [:wheat, :loaf_pan, :all_day]
-  expect fault_in(dried + [:cocoa, :low_oven], dried + [:hot_oven]) == "is too pale"
+  expect fault_in(dried + [:cocoa, :low_oven], dried + [:hot_oven]) == "is paler than mine"
 
   // Both are flat as a brick.
   expect fault_in([:cornmeal, :coffee], [:cornmeal, :coffee, :unleavened])

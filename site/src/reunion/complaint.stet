@@ -2,7 +2,7 @@
 import ../loaf { Loaf }
 import ../tasting { Scale }
 
-pub type Complaint = raw | burnt | soapy | too_much(Scale) | too_little(Scale) | close
+pub type Complaint = raw | burnt | soapy | more(Scale) | less(Scale) | close
 
 // The most striking way in which another loaf differs from one's own. Everyone at the table can
 // read the tasting notes, so a difference only counts if they show it.
@@ -11,8 +11,8 @@ pub fn complaint(mine: Loaf, theirs: Loaf) -> Complaint {
     :raw => theirs.is_raw and not mine.is_raw
     :burnt => theirs.is_burnt and not mine.is_burnt
     :soapy => theirs.is_soapy and not mine.is_soapy
-    :too_much(scale) => scale.step(theirs) > scale.step(mine) and has_more(scale, theirs, mine)
-    :too_little(scale) => scale.step(theirs) < scale.step(mine) and has_more(scale, mine, theirs)
+    :more(scale) => scale.step(theirs) > scale.step(mine) and has_more(scale, theirs, mine)
+    :less(scale) => scale.step(theirs) < scale.step(mine) and has_more(scale, mine, theirs)
     :close => every scale: Scale { scale.step(theirs) == scale.step(mine) }
   }
 
@@ -29,7 +29,7 @@ pub fn complaint(mine: Loaf, theirs: Loaf) -> Complaint {
   shown = Scale.all.filter(scale => scale.step(theirs) != scale.step(mine))
   widest = shown.max_by(scale => (strength(scale, theirs) - strength(scale, mine)).abs())
     else return :close
-  if widest.step(theirs) > widest.step(mine) { :too_much(widest) } else { :too_little(widest) }
+  if widest.step(theirs) > widest.step(mine) { :more(widest) } else { :less(widest) }
 }
 
 // A point of sweetness is as noticeable as six of anything else.

@@ -1,5 +1,6 @@
 import test_tabs { css }
-import ../helpers { sample_game }
+import ../family { Decision }
+import ../helpers { recipe_with, sample_game }
 import ../playing { heading, open_with }
 
 with test_tabs
@@ -52,4 +53,30 @@ test "the cousins argue from their own cards and memories" {
   expect said[8] == "Well, Wren and I agree that she used a low oven. So that much is certain."
   expect tab.texts(css(".aside"))[4]
     == "She never did. Helga used a low oven in 1946, because the ground in Winnipeg is cold."
+}
+
+test "a complaint fits the tasting notes further down the page" {
+  // Everyone writes a reason, so the cousins' loaves differ only by their own troubles.
+  tab = open_with([
+    Decision { cook: :sigga, recipe: recipe_with([:moss]), writing: :reason(:flour) },
+    Decision { cook: :helga, recipe: recipe_with([:steamer]), writing: :reason(:heat) },
+    Decision { cook: :einar, recipe: recipe_with([:carrot, :steamer]), writing: :reason(:heat) },
+    Decision { cook: :carol, recipe: recipe_with([:steamer, :all_day]), writing: :reason(:time) },
+    Decision { cook: :peter, recipe: recipe_with([:cocoa, :steamer]), writing: :reason(:heat) },
+    Decision { cook: :david, recipe: recipe_with([:steamer, :carton]), writing: :reason(:vessel) },
+    Decision { cook: :kristin, recipe: recipe_with([:steamer, :water]), writing: :reason(:heat) },
+    Decision { cook: :joanne, recipe: recipe_with([:rice_cooker]), writing: :reason(:heat) },
+    Decision {
+      cook: :mateo,
+      recipe: recipe_with([:unleavened, :low_oven]),
+      writing: :reason(:heat),
+    },
+    Decision { cook: :wren, recipe: recipe_with([:buckwheat, :steamer]), writing: :reason(:flour) },
+    Decision { cook: :theo, recipe: recipe_with([:dates, :low_oven]), writing: :reason(:sweet) },
+    Decision { cook: :hana, recipe: recipe_with([]), writing: :nothing },
+  ])
+  expect tab.texts(css(".comparison td"))[5..8]
+    == ["Rise", "Flat as a brick, up 0%", "Low and dense, up 33%"]
+  expect tab.texts(css(".remark strong"))[0] == "Mateo"
+  expect tab.texts(css(".remark span"))[0].starts_with("Wren, yours is taller than mine. ")
 }
