@@ -23,6 +23,7 @@ h1, h2, h3 { font-family: var(--font-heading); font-weight: 600; letter-spacing:
 [tabindex="-1"]:focus { outline: none; }
 
 .prose { font: 1.15rem/1.5 var(--font-heading); }
+.aside { font: italic 1.02rem/1.4 var(--font-heading); text-align: center; color: var(--rust); }
 
 .eyebrow {
   font: 600 0.75rem/1.4 var(--font-sans);

@@ -17,6 +17,7 @@ aside { position: sticky; top: 1rem; display: grid; gap: 0.6rem; }
 
 .work { display: grid; gap: 0.9rem; }
 .work > section { padding-block: 0.25rem 0.75rem; scroll-margin-bottom: 5.5rem; }
+.work .aside { margin-top: 0.6rem; }
 
 footer {
   scroll-margin-bottom: 1.5rem;

@@ -9,7 +9,7 @@ import ./pictures/postcard { Postcard }
 import ./questions { Questions }
 import ./recipe { Part }
 import ./recipe_card { RecipeCard }
-import ./story { childhood, introduction }
+import ./story { aside_on_loaf, childhood, introduction }
 import ./writing { Legacy, WritingQuestion }
 
 pub view Kitchen(cook: Cook, knew: Knowledge) {
@@ -54,6 +54,7 @@ pub view Kitchen(cook: Cook, knew: Knowledge) {
       if @draft.made() is some(made) and @draft.recipe() is some(recipe) {
         <section id="loaf" class="panel" aria-label="{cook.called}'s loaf" aria-live="polite">
           <LoafPanel recipe={recipe}/>
+          if aside_on_loaf(cook, recipe) is some(aside) { <p class="aside">{aside}</p> }
         </section>
         <WritingQuestion draft={edit @draft} made={made}/>
       } else {

@@ -1,8 +1,11 @@
 import test_tabs { BrowserTab, becomes_true, css, open_tab, wait }
 import ./cooks { Cook }
+import ./family { Decision }
 import ./helpers { recipe_with, sample_game }
 import ./playing { click_each, heading, open_with }
+import ./recipe { Way }
 import ./story
+import ./turn { Writing }
 
 with test_tabs
 
@@ -239,4 +242,63 @@ test "a child isn't said to never know a way that their own kitchen then offers"
     == "Peter won't see that part done, and won't learn “a pan of steam” from Einar."
   tab.click("Peter, 1976")
   expect tab.is_visible("A pan of steam")
+}
+
+const jar = "Marmalade is mostly sugar, but Theo hasn't read the jar."
+
+// A game up to Theo's turn, in which Peter thinks of marmalade and Joanne keeps it.
+fn marmalade_game(peter_writes: Writing) -> List<Decision> {
+  var game = sample_game()[..10].list()
+  game[2].recipe = recipe_with([:carrot, :low_oven])
+  game[2].writing = :change(:heat)
+  game[4].recipe = recipe_with([:marmalade, :low_oven])
+  game[4].writing = peter_writes
+  game[7].recipe = recipe_with([:marmalade, :slow_cooker])
+  game[7].writing = :change(:heat)
+  game
+}
+
+fn mentions_jar(tab: BrowserTab) -> Bool { tab.screen().contains("read the jar") }
+
+test "the narrator notices the marmalade on Theo's card, once there's a loaf" {
+  tab = open_with(marmalade_game(:change(:extra)))
+  expect heading(tab) == "Theo, Lisbon, 2024" and not mentions_jar(tab)
+  tab.click("No sweetening")
+  expect tab.texts(css("#loaf .aside")) == [jar]
+  expect tab.texts(css(".tasting dd"))[3] == "Barely sweet and tangy, with rye and orange peel"
+  expect not tab.has_text(css(".tasting"), "jar")
+}
+
+test "the narrator notices the marmalade that Theo remembers, for as long as he uses it" {
+  tab = open_with(marmalade_game(:reason(:extra)))
+  expect tab.texts(css(".option:has([name=part-extra]) strong")) == ["Only salt", "Marmalade"]
+  tab.click("Marmalade")
+  expect not mentions_jar(tab)
+  tab.click("No sweetening")
+  expect tab.texts(css("#loaf .aside")) == [jar]
+  tab.click("Only salt")
+  expect tab.count(css(".tasting")) == 1 and not mentions_jar(tab)
+}
+
+test "Theo's marmalade is saved with his turn, and only his own kitchen mentions the jar" {
+  tab = open_with(marmalade_game(:change(:extra)))
+  click_each(tab, [each("Dates", "Banana", "No sweetening"), "Sweetening: the change"])
+  click_each(tab, ["Pack it for the reunion", "The greenhouse pipes", "Heat: the change"])
+  tab.click("Pack it for the reunion")
+  tab.reload()
+  expect heading(tab) == "The reunion" and not mentions_jar(tab)
+
+  // Guðrún comes last, since her screen has no tree.
+  for cook in Cook.all.reversed() {
+    tab.click("{cook.called}, {cook.year}")
+    expect tab.has_text(css(".tasting"), "orange peel")
+      == (cook is :peter | :joanne | :theo | :hana)
+    expect mentions_jar(tab) == (cook == :theo)
+  }
+}
+
+test "of all the ways of making Theo's loaf, only marmalade gets an aside" {
+  for way in Way.all {
+    expect (story.aside_on_loaf(:theo, recipe_with([way])) is not none) == (way == :marmalade)
+  }
 }

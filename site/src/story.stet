@@ -1,7 +1,7 @@
 // The words of the family's story. None of them changes what a cook can do.
 import ./card { Note, Step }
 import ./cooks { Cook, Trouble, reunion_year, trouble_with }
-import ./recipe { Part, Way }
+import ./recipe { Part, Recipe, Way }
 
 // A reason, as it's squeezed into the margin.
 pub fn margin_text(note: Note) -> Text {
@@ -106,6 +106,13 @@ pub table inspiration(way: Way) -> Str {
   :seven_hours  => "One good day's sleep."
   :all_day      => "Until the same time tomorrow."
   else          => ""
+}
+
+// What the narrator adds to a loaf in a cook's kitchen. A trouble stays on its own line, so a baby
+// who can't have sugar doesn't rule out marmalade.
+pub fn aside_on_loaf(cook: Cook, recipe: Recipe) -> Str? {
+  if cook != :theo or recipe.extra != :marmalade { return none }
+  "Marmalade is mostly sugar, but Theo hasn't read the jar."
 }
 
 // Why a step was first taken, as the narrator tells it. The words follow "because".

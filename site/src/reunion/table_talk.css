@@ -21,7 +21,6 @@ li { display: grid; gap: 0.55rem; margin: 0; }
 }
 
 .reply p { border-radius: 16px 16px 3px; background: #e9f1f2; }
-.aside { font: italic 1.02rem/1.4 var(--font-heading); text-align: center; color: var(--rust); }
 
 @media (max-width: 760px) {
   .remark { margin: 0; }
