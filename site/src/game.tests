@@ -84,6 +84,53 @@ test "whatever another tab saves, and whenever, a turn is only lost if a questio
   }
 }
 
+test "changing Sigga's flour in a finished game names all eleven who come after her" {
+  tab = open_with(sample_game())
+  click_each(tab, ["Sigga, 1918", "White flour", "Hand it down"])
+  expect tab.is_visible(
+    "Helga, Einar, Carol, Peter, David, Kristin, Joanne, Mateo, Wren, Theo and Hana "
+      + "will have to bake again."
+  )
+}
+
+// Every set of a cook's descendants who can have baked, given that each needs their parent to have.
+fn possible_heirs(cook: Cook) -> List<List<Cook>> {
+  var sets: List<List<Cook>> = [[]]
+  for child in cook.children() {
+    branches = possible_heirs(child).map(heirs => heirs + [child])
+    sets = sets + sets.flat_map(others => branches.map(branch => others + branch))
+  }
+
+  sets
+}
+
+// Helga's branch can stand in 11 ways, and Einar's in 7.
+expect Set.of(possible_heirs(:sigga)).size == 77
+
+test "whoever is changed, and whoever has baked since, the question names just those who lose out" {
+  set_time_limit(120s)
+  cook = Cook.all[each(1..Cook.all.size)]
+  heirs = possible_heirs(cook)[each(0..possible_heirs(cook).size)]
+  tab = open_with(
+    sample_game()
+      .filter(it => it.cook == cook or heirs.has(it.cook) or not it.cook.comes_from(cook))
+  )
+  before = saved_family(tab)
+
+  tab.click("{cook.called}, {cook.year}")
+  choose_last_options(tab)
+  tab.click(css("footer button"))
+  expect tab.is_visible("Change it") == not heirs.is_empty()
+  asked = tab.texts(css("dialog p")).join(" ")
+  if not heirs.is_empty() { tab.click("Change it") }
+
+  after = saved_family(tab)
+  for other in Cook.all.filter(other => other != cook) {
+    expect asked.contains(other.called) == heirs.has(other)
+    expect after.turns.get(other) == if heirs.has(other) { none } else { before.turns.get(other) }
+  }
+}
+
 test "the player is told when their turn is dropped because another tab overtook it" {
   notice = "Another tab changed what Helga inherits, so that turn wasn't kept."
   tab = open_with(sample_game()[..4])
