@@ -1,5 +1,6 @@
 import widgets/dialog
 import widgets/toasts
+import ./family
 import ./family_tree { FamilyTree }
 import ./game
 import ./kitchen { Kitchen }
@@ -11,6 +12,10 @@ import ./reunion/reunion { Reunion }
 claim before game.forget_all() { dialog.confirm returned true }
 
 claim before game.keep(turn, agreed) {
+  agreed.is_empty() or game.may_unsettle(cook: turn.cook, heirs: agreed) returned true
+}
+
+claim before family.record(_, turn, agreed) {
   agreed.is_empty() or game.may_unsettle(cook: turn.cook, heirs: agreed) returned true
 }
 

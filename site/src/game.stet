@@ -79,8 +79,15 @@ fn keep(turn: Turn, agreed: [Cook]) -> Outcome {
   @saved.change(it => record(edit it.decisions, turn, agreed))
 }
 
+spec fn names_all(question: Str, cooks: [Cook]) -> Bool {
+  every cook in cooks { question.contains(cook.called) }
+}
+
 fn may_unsettle(cook: Cook, heirs: List<Cook>) -> Bool {
-  claim if result { dialog.confirm returned true }
+  // A yes is only ever to a question that named everyone on the list.
+  claim if result {
+    any dialog.confirm(_, detail) returned is_yes { is_yes and names_all(detail, heirs) }
+  }
 
   await dialog.confirm(
     "Change what {cook.called} did?",

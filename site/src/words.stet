@@ -2,6 +2,8 @@
 
 // Joins items as in "rye, toffee and raisins".
 pub fn listed(items: [Text]) -> Text {
+  claim every item in items { result.contains(item) }
+
   last = items.last() else return ""
   if items.size == 1 { last } else { "{items[..items.size - 1].join(", ")} and {last}" }
 }
