@@ -3,6 +3,7 @@ import ../cooks { Cook }
 import ../family { Decision, Family }
 import ../recipe { Way, parts_from }
 import ../turn { Writing }
+import ./vote { TieBreaks }
 
 // A cook follows their card, apart from these ways.
 data Move { cook: Cook, uses: List<Way>, writing: Writing }
@@ -87,4 +88,9 @@ pub fn lost_rye_game() -> List<Decision> {
     move(:sigga, [:moss], :change(:flour)),
     move(:kristin, [:low_oven, :water], :reason(:heat)),
   ])
+}
+
+// The player has chosen these ways, and no others.
+pub fn choosing(ways: [Way]) -> TieBreaks {
+  parts_from(part => ways.last_where(way => way.part == part))
 }
