@@ -94,7 +94,7 @@ table shortfall(scale: Scale, is_high: Bool) -> Str {
   :sweetness | true  => "is less sweet than mine"
 }
 
-fn did(way: Way) -> Text {
+pub fn did(way: Way) -> Text {
   if way.part == :time { "gave it {way.label}" } else { "used {way.label}" }
 }
 
@@ -127,7 +127,7 @@ fn defense(grounds: Grounds, round: Size) -> Text {
   }
 }
 
-fn origin(step: Step) -> Text {
+pub fn origin(step: Step) -> Text {
   "{step.by.called} {did(step.way)} in {step.by.year}, because {cause(step)}."
 }
 

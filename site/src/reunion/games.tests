@@ -90,6 +90,22 @@ pub fn lost_rye_game() -> List<Decision> {
   ])
 }
 
+// Kristin covers the hot ground on Wren's card, so that three heats are spoken for.
+pub fn three_heats_game() -> List<Decision> {
+  game_with(hot_ground_moves() + [
+    move(:kristin, [:steamer, :water], :change(:heat)),
+    move(:wren, [:teff], :reason(:flour)),
+  ])
+}
+
+// Wren has a low oven from Kristin, and Theo has it from Einar, who was earlier.
+pub fn late_oven_game() -> List<Decision> {
+  game_with(hot_ground_moves() + [
+    move(:kristin, [:low_oven, :water], :change(:heat)),
+    move(:joanne, [:raisins, :rice_cooker], :reason(:heat)),
+  ])
+}
+
 // The player has chosen these ways, and no others.
 pub fn choosing(ways: [Way]) -> TieBreaks {
   parts_from(part => ways.last_where(way => way.part == part))
