@@ -3,14 +3,18 @@ import ../cooks { cousins, reunion_year }
 import ../family { Family }
 import ../pictures/loaf_picture { LoafPicture }
 import ../pictures/portrait { Portrait }
+import ../recipe { parts_from }
 import ../turn { Turn }
 import ./cards { Cards }
 import ./comparison { Comparison }
+import ./fifth_loaf { FifthLoaf }
 import ./table_talk { TableTalk }
 import ./verdict { Judgment }
+import ./vote { TieBreaks }
 
 pub view Reunion(family: Family) {
   live guests = cousins.map(cousin => family.turns[cousin])
+  var breaks: TieBreaks = parts_from(_ => none)
 
   <article class="reunion">
     <header>
@@ -37,6 +41,14 @@ pub view Reunion(family: Family) {
       <h2>"Out come the cards"</h2>
       <p class="prose">"Press any line to see who wrote it, when and why."</p>
       <Cards family={family}/>
+    </section>
+    <section>
+      <h2>"The fifth loaf"</h2>
+      <p class="prose">
+        "Somebody suggests baking one together, and they go through it part by part. A way with a "
+        "note to vouch for it beats any without. After that, it's a show of hands."
+      </p>
+      <FifthLoaf guests={@guests} breaks={edit @breaks}/>
     </section>
     <section>
       <h2>"The verdict"</h2>

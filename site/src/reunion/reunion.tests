@@ -42,16 +42,16 @@ test "the table says what each cousin really baked, whatever their card says" {
 
 test "the cousins argue from their own cards and memories" {
   tab = open_with(sample_game())
-  expect tab.texts(css(".remark strong"))
+  expect tab.texts(css(".talk .remark strong"))
     == ["Mateo", "Wren", "Wren", "Mateo", "Theo", "Hana", "Hana", "Theo", "Mateo"]
-  said = tab.texts(css(".remark span"))
+  said = tab.texts(css(".talk .remark span"))
   expect said[0]
     == "Wren, yours tastes of soap. And a lidded pot? Grandmother used a coffee can. It's on the card."
   expect said[1] == "Then explain my card: “Into the pot, lid tied down.”"
   expect said[4]
     == "Hana, yours isn't sweet enough. And only salt? Grandmother used raisins. I saw it done at home."
   expect said[8] == "Well, Wren and I agree that she used a low oven. So that much is certain."
-  expect tab.texts(css(".aside"))[4]
+  expect tab.texts(css(".talk .aside"))[4]
     == "She never did. Helga used a low oven in 1946, because the ground in Winnipeg is cold."
 }
 
@@ -77,6 +77,6 @@ test "a complaint fits the tasting notes further down the page" {
   ])
   expect tab.texts(css(".comparison td"))[5..8]
     == ["Rise", "Flat as a brick, up 0%", "Low and dense, up 33%"]
-  expect tab.texts(css(".remark strong"))[0] == "Mateo"
-  expect tab.texts(css(".remark span"))[0].starts_with("Wren, yours is taller than mine. ")
+  expect tab.texts(css(".talk .remark strong"))[0] == "Mateo"
+  expect tab.texts(css(".talk .remark span"))[0].starts_with("Wren, yours is taller than mine. ")
 }
