@@ -301,5 +301,5 @@ test "cousins whose cards say the same agree, even if two different cooks wrote 
   expect exchange.aside
     == "She never did. Helga used a low oven in 1946, because the ground in Winnipeg is cold. "
       + "Einar used a low oven in 1949, because the ground in Hull is cold."
-  expect Feat.majority.is_done(guests)
+  expect Feat.majority.is_done(guests, none)
 }

@@ -7,7 +7,7 @@ import ../turn { Turn }
 import ../words { capitalized }
 import ./balloon { Balloon, Faces }
 import ./pooling { concession, origins, outcome, plea, standing }
-import ./vote { Side, TieBreaks, fifth_loaf, leaders, sides, winner }
+import ./vote { Side, TieBreaks, fifth_recipe, leaders, sides, winner }
 
 pub view FifthLoaf(guests: [Turn], edit breaks: TieBreaks) {
   <ol class="pooling">
@@ -21,7 +21,7 @@ pub view FifthLoaf(guests: [Turn], edit breaks: TieBreaks) {
     }
   </ol>
   <div class="panel" id="fifth-loaf" aria-live="polite">
-    if fifth_loaf(guests, @breaks) is some(recipe) {
+    if fifth_recipe(guests, @breaks) is some(recipe) {
       <LoafPanel recipe={recipe}/>
     } else {
       <p class="prose unbaked">"They can't bake until you break the tie."</p>

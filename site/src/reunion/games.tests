@@ -84,26 +84,30 @@ pub fn hot_ground_game() -> List<Decision> { game_with(hot_ground_moves()) }
 
 // Sigga's moss covers the rye for everyone, and Kristin adds a second note on the heat.
 pub fn lost_rye_game() -> List<Decision> {
-  game_with(hot_ground_moves() + [
-    move(:sigga, [:moss], :change(:flour)),
-    move(:kristin, [:low_oven, :water], :reason(:heat)),
-  ])
+  game_with(
+    hot_ground_moves() + [
+      move(:sigga, [:moss], :change(:flour)),
+      move(:kristin, [:low_oven, :water], :reason(:heat)),
+    ]
+  )
 }
 
 // Kristin covers the hot ground on Wren's card, so that three heats are spoken for.
 pub fn three_heats_game() -> List<Decision> {
-  game_with(hot_ground_moves() + [
-    move(:kristin, [:steamer, :water], :change(:heat)),
-    move(:wren, [:teff], :reason(:flour)),
-  ])
+  game_with(
+    hot_ground_moves()
+      + [move(:kristin, [:steamer, :water], :change(:heat)), move(:wren, [:teff], :reason(:flour))]
+  )
 }
 
 // Wren has a low oven from Kristin, and Theo has it from Einar, who was earlier.
 pub fn late_oven_game() -> List<Decision> {
-  game_with(hot_ground_moves() + [
-    move(:kristin, [:low_oven, :water], :change(:heat)),
-    move(:joanne, [:raisins, :rice_cooker], :reason(:heat)),
-  ])
+  game_with(
+    hot_ground_moves() + [
+      move(:kristin, [:low_oven, :water], :change(:heat)),
+      move(:joanne, [:raisins, :rice_cooker], :reason(:heat)),
+    ]
+  )
 }
 
 // The player has chosen these ways, and no others.

@@ -10,7 +10,7 @@ import ./comparison { Comparison }
 import ./fifth_loaf { FifthLoaf }
 import ./table_talk { TableTalk }
 import ./verdict { Judgment }
-import ./vote { TieBreaks }
+import ./vote { TieBreaks, fifth_recipe }
 
 pub view Reunion(family: Family) {
   live guests = cousins.map(cousin => family.turns[cousin])
@@ -52,7 +52,7 @@ pub view Reunion(family: Family) {
     </section>
     <section>
       <h2>"The verdict"</h2>
-      <Judgment guests={@guests}/>
+      <Judgment guests={@guests} fifth={fifth_recipe(@guests, @breaks)}/>
     </section>
   </article>
 }

@@ -21,9 +21,10 @@ pub table Feat | goal: Str {
   majority     | "Have three cousins inherit the same workaround"
   patchwork    | "Cover five of the eight lines on one card"
   disaster     | "Serve one loaf burnt and another raw"
+  restoration  | "Put Guðrún's loaf back together, when no cousin brought it"
 }
 
-pub fn Feat.is_done(self, guests: [Turn]) -> Bool {
+pub fn Feat.is_done(self, guests: [Turn], fifth: Recipe?) -> Bool {
   match self {
     :homecoming => guests.any(guest => guest.recipe() == first_recipe)
     :hearsay => guests.any(guest => Part.all.any(part => guest.made.get(part).source == :memory))
@@ -33,5 +34,6 @@ pub fn Feat.is_done(self, guests: [Turn]) -> Bool {
       guests.any(guest => Part.all.count(part => guest.card.lines.get(part).by != :gudrun) >= 5)
     :disaster => guests.any(guest => bake(guest.recipe()).is_burnt)
       and guests.any(guest => bake(guest.recipe()).is_raw)
+    :restoration => fifth == first_recipe and guests.all(guest => guest.recipe() != first_recipe)
   }
 }

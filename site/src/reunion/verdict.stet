@@ -2,15 +2,24 @@
 import ../cooks { Cook }
 import ../loaf_panel { LoafPanel }
 import ../option { Option }
-import ../recipe { Part, first_recipe }
+import ../recipe { Part, Recipe, first_recipe }
 import ../turn { Turn }
 import ../words { listed }
 import ./scores { Feat, is_as_first, likeness }
 
-type Verdict = one(Cook) | all
+type Verdict = one(Cook) | all | fifth
 
-pub view Judgment(guests: [Turn]) {
+pub view Judgment(guests: [Turn], fifth: Recipe?) {
   var verdict: Verdict? = none
+
+  // Another tab can open a new tie, and the loaf that comes of it has to be judged afresh.
+  live is_void = @verdict == :fifth and fifth is none
+
+  task forget_void_verdict {
+    run while @is_void
+
+    @verdict = none
+  }
 
   <fieldset class="panel question">
     <legend>"They all turn to you. Which is the way Grandmother made it?"</legend>
@@ -29,31 +38,34 @@ pub view Judgment(guests: [Turn]) {
         is_chosen={@verdict == :all}
         on.choose={@verdict = :all}
       />
+      if fifth is not none {
+        <Option
+          group="verdict"
+          label="The fifth loaf"
+          is_chosen={@verdict == :fifth}
+          on.choose={@verdict = :fifth}
+        />
+      }
     </div>
   </fieldset>
-  if @verdict is some(verdict) {
-    <Reckoning guests={guests} verdict={verdict}/>
-    <Feats guests={guests}/>
+  if @verdict is some(verdict) and not @is_void {
+    <Reckoning guests={guests} fifth={fifth} verdict={verdict}/>
+    <Feats guests={guests} fifth={fifth}/>
   }
 }
 
-view Reckoning(guests: [Turn], verdict: Verdict) {
+view Reckoning(guests: [Turn], fifth: Recipe?, verdict: Verdict) {
   task come_into_view { Window.scroll_into_view("reckoning") }
 
   <div class="panel reckoning" id="reckoning">
-    <p class="prose response" role="status">{response(guests, verdict)}</p>
+    <p class="prose response" role="status">{response(guests, fifth, verdict)}</p>
     <h3>"Guðrún's loaf, 1894"</h3>
     <LoafPanel recipe={first_recipe}/>
     <ul class="likeness">
       for guest in guests key guest.cook {
-        <li>
-          <strong>{guest.cook.called}</strong>
-          <span class="pips" aria-hidden="true">
-            for part in Part.all { <i class.kept={is_as_first(guest.recipe(), part)}></i> }
-          </span>
-          <span class="tally">"{likeness(guest.recipe())} of her 8 steps"</span>
-        </li>
+        <Tally name={guest.cook.called} recipe={guest.recipe()}/>
       }
+      if fifth is some(recipe) { <Tally name="The fifth loaf" recipe={recipe}/> }
     </ul>
     <p class="prose last-word">
       "Guðrún's own mother baked it in the embers, as everyone did. But the peat was wet in 1894, "
@@ -63,7 +75,17 @@ view Reckoning(guests: [Turn], verdict: Verdict) {
   </div>
 }
 
-fn response(guests: [Turn], verdict: Verdict) -> Text {
+view Tally(name: Str, recipe: Recipe) {
+  <li>
+    <strong>{name}</strong>
+    <span class="pips" aria-hidden="true">
+      for part in Part.all { <i class.kept={is_as_first(recipe, part)}></i> }
+    </span>
+    <span class="tally">"{likeness(recipe)} of her 8 steps"</span>
+  </li>
+}
+
+fn response(guests: [Turn], fifth: Recipe?, verdict: Verdict) -> Text {
   best = guests.map(guest => likeness(guest.recipe())).max() else panic("the reunion has guests")
   nearest = guests.filter(guest => likeness(guest.recipe()) == best).map(guest => guest.cook)
   names = listed(nearest.map(cook => cook.called))
@@ -75,10 +97,20 @@ fn response(guests: [Turn], verdict: Verdict) -> Text {
       "{cook.called}'s is the first loaf exactly. The others agree that it tastes wrong."
     :one(cook) =>
       "Nobody came nearer to the first loaf than {cook.called}. The others demand a recount."
+    :fifth => {
+      steps = likeness(fifth else panic("a verdict for the fifth loaf goes when the loaf does"))
+      if steps == Part.all.size {
+        "Between them, they had it all along."
+      } else if steps >= best {
+        "It isn't hers, but no cousin came nearer."
+      } else {
+        "They were surer together, but {names} came nearer to the first loaf."
+      }
+    }
   }
 }
 
-view Feats(guests: [Turn]) {
+view Feats(guests: [Turn], fifth: Recipe?) {
   <div class="panel feats">
     <h3>"It could have gone another way"</h3>
     <p class="prose">
@@ -86,7 +118,7 @@ view Feats(guests: [Turn]) {
     </p>
     <ul>
       for feat in Feat.all {
-        is_done = feat.is_done(guests)
+        is_done = feat.is_done(guests, fifth)
         <li class.done={is_done}>
           {feat.goal}
           if is_done { " " <span class="badge success">"Done"</span> }

@@ -1,8 +1,10 @@
-import test_tabs { css }
-import ../helpers { guests_of, random_game, sample_game }
-import ../playing { click_each, open_with }
-import ../recipe { Way }
+import test_tabs { BrowserTab, css, open_tab }
+import ../helpers { guests_of, random_game, recipe_with, sample_game }
+import ../playing { click_each, open_with, save_elsewhere }
+import ../recipe { Way, parts_from }
 import ../tasting { taste }
+import ./games { first_game, hot_ground_game, steam_game }
+import ./vote { fifth_recipe }
 
 test "the first loaf is shown after a verdict, with how near each cousin came" with test_tabs {
   tab = open_with(sample_game())
@@ -39,21 +41,26 @@ test "going back to Einar can bring the first loaf home" with test_tabs {
 
 test "a tie names everyone in it" {
   guests = guests_of(sample_game())[..2]
-  expect response(guests, :all).ends_with("Mateo and Wren came nearest to the first loaf.")
-  expect response(guests, :one(:wren)).starts_with("Nobody came nearer")
+  expect response(guests, none, :all).ends_with("Mateo and Wren came nearest to the first loaf.")
+  expect response(guests, none, :one(:wren)).starts_with("Nobody came nearer")
+}
+
+// The fifth loaf, if the player breaks each tie in Guðrún's favor.
+fn nearest_fifth(guests: [Turn]) -> Recipe? {
+  fifth_recipe(guests, parts_from(part => first_recipe.get(part)))
 }
 
 test "every feat can be done, and none is done by every family" {
   games = List.filled_by(400, seed => guests_of(random_game(u64(seed))))
   for feat in Feat.all {
-    expect 0 < games.count(guests => feat.is_done(guests)) < games.size
+    expect 0 < games.count(guests => feat.is_done(guests, nearest_fifth(guests))) < games.size
   }
 }
 
 test "a disaster takes both a raw loaf and a burnt one" (seed: u64) {
   guests = guests_of(random_game(seed))
   tastings = guests.map(guest => taste(guest.recipe()))
-  expect Feat.disaster.is_done(guests)
+  expect Feat.disaster.is_done(guests, none)
     == (tastings.any(it => it.color == "Charred black")
       and tastings.any(it => it.texture.starts_with("Raw")))
 }
@@ -71,7 +78,104 @@ test "a majority takes three cousins who follow the same workaround" {
   workarounds = Way.all.filter(way => way != first_recipe.get(way.part))
   for seed in 0..500 {
     guests = guests_of(random_game(u64(seed)))
-    expect Feat.majority.is_done(guests)
+    expect Feat.majority.is_done(guests, none)
       == workarounds.any(way => guests.count(guest => follows(guest, way)) >= 3)
   }
+}
+
+fn verdicts(tab: BrowserTab) -> List<Text> { tab.texts(css(".verdicts .option")) }
+
+test "the fifth loaf is a verdict, and has a tally under any verdict, while it's there"
+    with test_tabs {
+  tab = open_with(first_game())
+  five: List<Text> = ["Mateo's", "Wren's", "Theo's", "Hana's", "All of them"]
+  expect verdicts(tab) == five
+  tab.click("Theo's")
+  expect tab.texts(css(".likeness strong")) == ["Mateo", "Wren", "Theo", "Hana"]
+
+  tab.click("Twelve hours")
+  expect verdicts(tab) == five + ["The fifth loaf"] and tab.is_checked("Theo's")
+  for verdict in verdicts(tab) {
+    tab.click(verdict)
+    expect tab.texts(css(".likeness strong")) == ["Mateo", "Wren", "Theo", "Hana", "The fifth loaf"]
+    expect tab.texts(css(".tally")) == [4, 4, 5, 7, 7].map(n => "{n} of her 8 steps")
+  }
+
+  expect tab.texts(css(".response")) == ["It isn't hers, but no cousin came nearer."]
+}
+
+test "a cousin can come nearer than the fifth loaf" with test_tabs {
+  tab = open_with(steam_game())
+  click_each(tab, ["Three hours", "The fifth loaf"])
+  expect tab.texts(css(".tally")).last() == "6 of her 8 steps"
+  expect tab.texts(css(".response"))
+    == ["They were surer together, but Hana came nearer to the first loaf."]
+}
+
+test "all of the nearest cousins are named against the fifth loaf" {
+  guests = guests_of(first_game())[..2]
+  expect response(guests, recipe_with([:moss, :carrot, :water, :low_oven, :all_day]), :fifth)
+    == "They were surer together, but Mateo and Wren came nearer to the first loaf."
+}
+
+test "putting the first loaf back together is the sixth goal, and no other" with test_tabs {
+  tab = open_with(hot_ground_game())
+  click_each(tab, ["Twelve hours", "The fifth loaf"])
+  expect tab.texts(css(".response")) == ["Between them, they had it all along."]
+  expect tab.texts(css(".feats .done")) == [
+    "{Feat.hearsay.goal} Done",
+    "Put Guðrún's loaf back together, when no cousin brought it Done",
+  ]
+
+  tab.click("Hana's")
+  expect tab.has_text(css(".response"), "Nobody came nearer to the first loaf than Hana.")
+
+  click_each(tab, ["The fifth loaf", "Three hours"])
+  expect tab.texts(css(".response")) == ["It isn't hers, but no cousin came nearer."]
+  expect tab.texts(css(".feats .done")) == ["{Feat.hearsay.goal} Done"]
+  expect tab.count(css(".feats li")) == 6
+}
+
+test "the sixth goal isn't done if a cousin brought the first loaf" {
+  games = List.filled_by(400, seed => guests_of(random_game(u64(seed))))
+  brought = games.filter(guests => Feat.homecoming.is_done(guests, none))
+  expect not brought.is_empty()
+  expect brought.all(guests => not Feat.restoration.is_done(guests, first_recipe))
+}
+
+test "a new tie from another tab takes the loaf and its verdict, but no other choice"
+    with test_tabs {
+  tab = open_with(hot_ground_game())
+  click_each(tab, ["Twelve hours", "The fifth loaf"])
+  click_each(open_tab("/"), ["Hana, 2025", "Heat: the reason", "Pack it for the reunion"])
+
+  expect tab.texts(css("#pooling-heat .standing"))
+    == ["Hot ground and a rice cooker are tied, with two voices each."]
+  expect tab.texts(css("#pooling-heat q"))
+    == ["The ground is cold in Winnipeg.", "My room has no kitchen."]
+  expect tab.is_visible("They can't bake until you break the tie.")
+  expect verdicts(tab).size == 5 and tab.count(css(".response")) == 0
+  expect tab.texts(css(".option:has(:checked)")) == ["Twelve hours"]
+
+  tab.click("Hot ground")
+  expect tab.count(css("#fifth-loaf .loaf")) == 1
+  expect verdicts(tab).size == 6 and tab.count(css(".response")) == 0
+  expect tab.texts(css(".option:has(:checked)")) == ["Hot ground", "Twelve hours"]
+}
+
+test "a verdict for a cousin outlasts the fifth loaf, and a choice only counts in a tie"
+    with test_tabs {
+  var tied = hot_ground_game()
+  tied[11].writing = :reason(:heat)
+  tab = open_with(hot_ground_game())
+  click_each(tab, ["Twelve hours", "Hana's"])
+  save_elsewhere(tab, tied)
+  expect tab.is_checked("Hana's") and tab.count(css(".tally")) == 4
+
+  tab.click("A rice cooker")
+  expect tab.texts(css(".tally")).last() == "7 of her 8 steps"
+  save_elsewhere(tab, hot_ground_game())
+  expect tab.texts(css(".tally")).last() == "8 of her 8 steps"
+  save_elsewhere(tab, tied)
+  expect tab.is_checked("A rice cooker")
 }

@@ -46,7 +46,7 @@ pub fn winner(guests: [Turn], part: Part, chosen: Way?) -> Side? {
 }
 
 // Returns none until every part is settled.
-pub fn fifth_loaf(guests: [Turn], breaks: TieBreaks) -> Recipe? {
+pub fn fifth_recipe(guests: [Turn], breaks: TieBreaks) -> Recipe? {
   won = parts_from(part => winner(guests, part, breaks.get(part))?.way)
   if Part.all.any(part => won.get(part) is none) { return none }
   parts_from(part => won.get(part) else panic("every part is settled"))

@@ -13,7 +13,7 @@ fn tally(game: [Decision], part: Part) -> List<(Way, Int, Int)> {
 }
 
 fn loaf_of(game: [Decision], chosen: [Way]) -> Recipe? {
-  fifth_loaf(guests_of(game), choosing(chosen))
+  fifth_recipe(guests_of(game), choosing(chosen))
 }
 
 test "the most voices win, and there's no loaf until a tie is broken" {
@@ -104,5 +104,5 @@ test "the ways that lead are those of a plain count, and choosing one always giv
     picked.push(expected[pick % expected.size])
   }
 
-  expect fifth_loaf(guests, choosing(picked)) == recipe_with(picked)
+  expect fifth_recipe(guests, choosing(picked)) == recipe_with(picked)
 }
