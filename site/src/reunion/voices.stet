@@ -41,26 +41,15 @@ pub proof fn a_note_vouches_until_covered(family: Family, cook: Cook, note: Note
   if cook == note.by {
     prove family.turns[cook].writing == :reason(part)
     prove line == family.turns[parent].card.lines.get(part) and line.by.year < cook.year
-    prove every heir: Cook {
-      if cook.comes_from(heir) and heir.comes_from(cook) { heir == cook }
-    }
-
-    prove not is_covered
   } else {
-    prove note.by.year < cook.year
     only_a_change_covers(family.turns[cook], part)
     prove family.turns[cook].cook == cook
       and family.turns[cook].knew.card == family.turns[parent].card
     a_note_vouches_until_covered(family, parent, note, way)
+
+    // Only this cook can have covered the line since it was on their parent's card.
     prove every heir: Cook {
       cook.comes_from(heir) == (heir == cook or parent.comes_from(heir))
-    }
-
-    if family.turns[cook].writing == :change(part) {
-      prove line.by == cook and is_covered
-    } else {
-      prove line == family.turns[parent].card.lines.get(part)
-      prove is_covered == is_covered_since(family, parent, note)
     }
   }
 }
