@@ -1,7 +1,10 @@
 import test_tabs { BrowserTab, css }
-import ../playing { open_with }
+import ../helpers { guests_of, random_game }
+import ../playing { click_each, open_with }
+import ../tasting { taste }
 import ./games {
-  covered_note_game, first_game, hot_ground_game, lost_rye_game, steam_game, two_ovens_game,
+  choosing, covered_note_game, first_game, hot_ground_game, lost_rye_game, steam_game,
+  two_ovens_game,
 }
 
 with test_tabs
@@ -95,6 +98,28 @@ test "there's no loaf until the tie is broken, and the choice can be changed but
 
   tab.reload()
   expect tab.is_visible(unbaked) and tab.count(css(".pooling :checked")) == 0
+}
+
+test "a choice is forgotten on leaving the reunion" {
+  tab = open_with(first_game())
+  click_each(tab, ["Three hours", "Hana, 2025", "The reunion, 2026"])
+  expect tab.is_visible(unbaked) and tab.count(css(".pooling :checked")) == 0
+}
+
+test "in any game, the loaf waits for the last of its ties, and is then the one that was chosen" {
+  game = random_game(u64(each(0..25)))
+  (tab, guests) = (open_with(game), guests_of(game))
+  var chosen = List<Way>()
+  for part in Part.all {
+    [_, second, ..] = leaders(guests, part) else continue
+    expect tab.is_visible(unbaked)
+    tab.click(capitalized(second.way.label))
+    chosen.push(second.way)
+  }
+
+  notes = taste(fifth_recipe(guests, choosing(chosen)) else panic("every tie was broken"))
+  expect tasting(tab) == [notes.color, notes.rise, notes.texture, notes.taste]
+  expect tab.count(css(".pooling .outcome")) == 8
 }
 
 test "a workaround that two cooks thought of has all its voices, and both are named" {

@@ -55,7 +55,7 @@ spec fn is_tally(guests: [Turn], found: [Side]) -> Bool {
   are_distinct(found) and every side in found { side.voices.size == voices_for(guests, side.way) }
 }
 
-// Sides come in the order of their first voices, since Guðrún's way would always lead the table's.
+// Sides come in the order of their first voices. In the order of `Way`, Guðrún's would always lead.
 pub fn sides(guests: [Turn], part: Part) -> List<Side> {
   claim every way: Way {
     result.any(side => side.way == way) == (way.part == part and voices_for(guests, way) > 0)
