@@ -35,8 +35,10 @@ test "a part is short where nobody differs, but has its notes and any habit that
   ]
   expect round(tab, :sweet)
     == ["All four speak for brown sugar, and that settles it.", "No sugar for the baby."]
-  expect round(tab, :leaven)
-    == ["Mateo says nothing.", "Wren, Theo and Hana speak for baking soda, and that settles it."]
+  expect round(tab, :leaven) == [
+    "Mateo covered this line, and so says nothing.",
+    "Wren, Theo and Hana speak for baking soda, and that settles it.",
+  ]
   expect round(tab, :extra) == [
     "Theo",
     "We always used raisins, but it says here: “Joanne won't eat it plain.”",
@@ -65,7 +67,7 @@ test "where they differ, each side speaks, and the narrator explains a workaroun
     "We say a low oven.",
     "Theo",
     "I say a rice cooker.",
-    "Hana says nothing.",
+    "Hana covered this line, and so says nothing.",
     "They settle on a low oven, by two voices to one.",
     "Helga used a low oven in 1946, because the ground in Winnipeg is cold.",
   ]
@@ -124,7 +126,7 @@ test "in any game, the loaf waits for the last of its ties, and is then the one 
 
 test "a workaround that two cooks thought of has all its voices, and both are named" {
   expect round(open_with(two_ovens_game()), :heat) == [
-    "Hana says nothing.",
+    "Hana covered this line, and so says nothing.",
     "Mateo, Wren and Theo speak for a low oven, and that settles it.",
     "This flat has no stove.",
     "Helga used a low oven in 1946, because the ground in Winnipeg is cold. "
@@ -140,7 +142,7 @@ test "a note can carry a workaround against more voices, even if the loaf comes 
     "Theo",
     "I say a pan of steam.",
     "This flat has no stove.",
-    "Hana says nothing. No note vouches for a low oven.",
+    "Hana covered this line, and so says nothing. No note vouches for a low oven.",
     "They go by the margin, and settle on a pan of steam.",
   ]
   tab.click("Three hours")
@@ -164,7 +166,7 @@ test "a note wins Wren back to the hot ground" {
     "The ground is cold in Winnipeg.",
     "Theo",
     "I say a rice cooker.",
-    "Hana says nothing. No note vouches for a rice cooker.",
+    "Hana covered this line, and so says nothing. No note vouches for a rice cooker.",
     "They go by the margin, and settle on hot ground.",
   ]
 }

@@ -20,13 +20,14 @@ pub fn plea(side: Side) -> Text {
   "{if side.voices.size == 1 { "I" } else { "We" }} say {side.way.label}."
 }
 
-// Who says nothing, which ways can't win and which are tied. That's empty if there are none.
+// Who says nothing and why, which ways can't win and which are tied. It may be empty.
 pub fn standing(guests: [Turn], part: Part) -> Text {
   var sentences = List<Text>()
   silent = guests.filter(guest => voice_of(guest, part) is none)
   if not silent.is_empty() {
     names = listed(silent.map(guest => guest.cook.called))
-    sentences.push("{names} {if silent.size == 1 { "says" } else { "say" }} nothing.")
+    say = if silent.size == 1 { "says" } else { "say" }
+    sentences.push("{names} covered this line, and so {say} nothing.")
   }
 
   running = contenders(guests, part)

@@ -35,14 +35,16 @@ test "a side says whether it speaks from habit" {
 
 test "where nobody differs, one sentence has the way and its voices" {
   expect told(first_game(), :flour) == ["All four speak for rye meal, and that settles it."]
-  expect told(first_game(), :leaven)
-    == ["Mateo says nothing.", "Wren, Theo and Hana speak for baking soda, and that settles it."]
+  expect told(first_game(), :leaven) == [
+    "Mateo covered this line, and so says nothing.",
+    "Wren, Theo and Hana speak for baking soda, and that settles it.",
+  ]
 }
 
 test "a win by voices gives the count, and a win by a note says so" {
   expect told(first_game(), :vessel) == ["They settle on a lidded pot, by three voices to one."]
   expect told(steam_game(), :heat) == [
-    "Hana says nothing. No note vouches for a low oven.",
+    "Hana covered this line, and so says nothing. No note vouches for a low oven.",
     "They go by the margin, and settle on a pan of steam.",
     "Einar used a pan of steam in 1949, because the ground in Hull is cold.",
   ]
@@ -60,13 +62,14 @@ test "a tie names its ways, and only a workaround that's chosen gets an aside" {
 test "several ways can lack a note, and several cousins can be silent" {
   var game = three_heats_game()
   expect told(game, :heat) == [
-    "Hana says nothing. No note vouches for a pan of steam or a rice cooker.",
+    "Hana covered this line, and so says nothing. No note vouches for a pan of steam or a rice cooker.",
     "They go by the margin, and settle on hot ground.",
   ]
 
   game[8].writing = :change(:heat)
   expect told(game, :heat) == [
-    "Mateo and Hana say nothing. A pan of steam and a rice cooker are tied, with one voice each.",
+    "Mateo and Hana covered this line, and so say nothing. "
+      + "A pan of steam and a rice cooker are tied, with one voice each.",
   ]
 }
 
