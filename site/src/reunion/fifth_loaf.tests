@@ -4,7 +4,7 @@ import ../playing { click_each, open_with }
 import ../tasting { taste }
 import ./games {
   choosing, covered_note_game, first_game, hot_ground_game, lost_rye_game, steam_game,
-  two_ovens_game,
+  two_notes_game, two_ovens_game,
 }
 
 with test_tabs
@@ -100,6 +100,14 @@ test "there's no loaf until the tie is broken, and the choice can be changed but
 
   tab.reload()
   expect tab.is_visible(unbaked) and tab.count(css(".pooling :checked")) == 0
+}
+
+test "a tie doesn't offer a way that has as many voices, but no note" {
+  tab = open_with(two_notes_game())
+  expect tab.texts(css("#pooling-heat .remark strong")) == ["Mateo", "Wren", "Theo"]
+  expect tab.texts(css("#pooling-heat .remark span"))
+    == ["I say hot ground.", "I say a low oven.", "I say a pan of steam."]
+  expect tab.texts(css("#pooling-heat .option")) == ["Hot ground", "A pan of steam"]
 }
 
 test "a choice is forgotten on leaving the reunion" {

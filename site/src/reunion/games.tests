@@ -110,6 +110,17 @@ pub fn late_oven_game() -> List<Decision> {
   )
 }
 
+// Notes vouch for Mateo's hot ground and Theo's pan of steam, but none does for Wren's low oven.
+pub fn two_notes_game() -> List<Decision> {
+  game_with(
+    hot_ground_moves() + [
+      move(:einar, [:carrot, :steamer], :change(:heat)),
+      move(:kristin, [:low_oven, :water], :change(:heat)),
+      move(:joanne, [:raisins, :rice_cooker], :reason(:heat)),
+    ]
+  )
+}
+
 // The player has chosen these ways, and no others.
 pub fn choosing(ways: [Way]) -> TieBreaks {
   parts_from(part => ways.last_where(way => way.part == part))
