@@ -26,6 +26,12 @@ pub fn Card.reason_for(self, step: Step) -> Note? {
   @notes.first_where(note => note.by == step.by and note.trouble.part == step.way.part)
 }
 
+// The part whose line was changed longest ago. Returns none if every line is Guðrún's.
+pub fn Card.oldest_change(self) -> Part? {
+  changed = Part.all.filter(part => @lines.get(part).by != :gudrun)
+  changed.min_by(part => @lines.get(part).by.year)
+}
+
 // All that a cook knows. `memory` has none for each part that they never saw done.
 pub data Knowledge { card: Card, memory: Parts<Step?> }
   where Part.all.all(part => (memory.get(part)?.way.part else part) == part)

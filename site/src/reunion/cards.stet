@@ -3,18 +3,16 @@ import widgets/tabs
 import ../card { Step }
 import ../cooks { Cook, cousins, reunion_year, trouble_with }
 import ../family { Family }
-import ../pictures/portrait { Portrait }
 import ../recipe { Part }
-import ../recipe_card { RecipeCard }
 import ../story { cause, ending }
 import ../turn { Turn }
+import ./tracing { Chain, Tracing }
 
 pub view Cards(family: Family) {
   var owner = Cook.mateo
   var pressed: Part? = none
 
   turn = family.turns[@owner]
-  part = @pressed else oldest_change(turn)
 
   <tabs.Tabs
     id="cards"
@@ -28,49 +26,33 @@ pub view Cards(family: Family) {
     }
   </tabs.Tabs>
   <tabs.Panel id="cards">
-    <div class="tracing">
-      <RecipeCard card={turn.card} selected={part} on.select={@pressed = value}/>
-      <Provenance family={family} turn={turn} part={part}/>
-    </div>
+    <Tracing card={turn.card} pressed={edit @pressed}>
+      view history(part) { <Provenance family={family} turn={turn} part={part}/> }
+    </Tracing>
   </tabs.Panel>
-}
-
-// Until a line is pressed, the one with the longest story is shown.
-fn oldest_change(turn: Turn) -> Part {
-  changed = Part.all.filter(part => turn.card.lines.get(part).by != :gudrun)
-  changed.min_by(part => turn.card.lines.get(part).by.year) else :flour
 }
 
 view Provenance(family: Family, turn: Turn, part: Part) {
   live line = turn.card.lines.get(part)
   live made = turn.made.get(part).step
 
-  <div class="panel provenance" aria-live="polite">
-    <p class="eyebrow">{@line.way.line}</p>
-    <h3>"{@line.by.called} wrote this in {@line.by.place}, in {@line.by.year}."</h3>
-    <ol class="chain" aria-label="The hands that it passed through">
-      for holder in family.trace(turn.cook, @line) key holder.cook {
-        <li>
-          <Portrait cook={holder.cook}/>{holder.cook.called}<small>"{holder.cook.year}"</small>
-        </li>
-      }
-    </ol>
-    if @line.by == :gudrun {
-      <p class="prose">
-        "It's one of the first eight lines, and on this card nobody has covered it."
-      </p>
-    } else {
-      author = family.turns[@line.by]
-      <p class="prose">
-        "It covers “{author.knew.card.lines.get(part).way.line}”. The card had no room to say that "
-        "it was because {cause(@line)}."
-      </p>
-      <p class="prose">{aftermath(@line)}</p>
-    }
-    if @made != @line {
-      <p class="prose unwritten">{unwritten(turn.cook, @made)}</p>
-    }
-  </div>
+  <h3>"{@line.by.called} wrote this in {@line.by.place}, in {@line.by.year}."</h3>
+  <Chain hands={family.trace(turn.cook, @line)} label="The hands that it passed through"/>
+  if @line.by == :gudrun {
+    <p class="prose">
+      "It's one of the first eight lines, and on this card nobody has covered it."
+    </p>
+  } else {
+    author = family.turns[@line.by]
+    <p class="prose">
+      "It covers “{author.knew.card.lines.get(part).way.line}”. The card had no room to say that "
+      "it was because {cause(@line)}."
+    </p>
+    <p class="prose">{aftermath(@line)}</p>
+  }
+  if @made != @line {
+    <p class="prose unwritten">{unwritten(turn.cook, @made)}</p>
+  }
 }
 
 // Another cook may have thought of the same way and written it, so this speaks only of one card.

@@ -1,0 +1,36 @@
+.tracing {
+  display: grid;
+  grid-template-columns: minmax(17rem, 22rem) minmax(0, 1fr);
+  align-items: start;
+  gap: 1.75rem;
+}
+
+.provenance { display: grid; gap: 0.6rem; }
+.provenance :global(h3) { font-size: 1.45rem; line-height: 1.2; }
+
+.chain { display: flex; margin: 0.5rem 0; padding: 0; list-style: none; }
+
+.chain li {
+  position: relative;
+  flex: 0 1 5.25rem;
+  display: grid;
+  justify-items: center;
+  margin: 0;
+  font-size: 0.85rem;
+}
+
+.chain li:first-child { --portrait-ring: var(--rust); font-weight: 700; color: var(--rust); }
+
+.chain li + li::before {
+  content: "";
+  position: absolute;
+  top: 1.5rem;
+  right: calc(50% + 1.75rem);
+  width: calc(100% - 3.5rem);
+  border-top: 2px solid #bca888;
+}
+
+@media (max-width: 760px) {
+  .tracing { grid-template-columns: minmax(0, 1fr); }
+  .chain { --portrait-size: 2.6rem; }
+}
