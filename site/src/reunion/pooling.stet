@@ -64,8 +64,7 @@ pub fn outcome(guests: [Turn], won: Side) -> Text {
 // What the narrator adds to a side that has won, if its way is a workaround.
 pub fn origins(won: Side) -> Text? {
   if not won.way.is_workaround() { return none }
-  steps = Set.of(won.voices.map(voice => voice.step)).into_list()
-  steps.sorted_by(step => step.by.year).map(origin).join(" ")
+  won.sources().map(origin).join(" ")
 }
 
 fn labels(some_sides: [Side]) -> List<Text> { some_sides.map(side => side.way.label) }

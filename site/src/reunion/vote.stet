@@ -1,5 +1,5 @@
 // Counts the cousins' voices, and puts the ways that win together as the fifth loaf.
-import ../card { Note }
+import ../card { Note, Step }
 import ../cooks { Cook }
 import ../family { Family }
 import ../recipe { Part, Parts, Recipe, Way, parts_from }
@@ -10,6 +10,11 @@ import ./voices {
 
 // A way that's spoken for, with its voices and the notes that vouch for it.
 pub data Side { way: Way, voices: List<Voice>, notes: List<Note> }
+
+// The steps that a side's voices have its way from, each once and the earliest first.
+pub fn Side.sources(self) -> List<Step> {
+  Set.of(@voices.map(voice => voice.step)).into_list().sorted_by(step => step.by.year)
+}
 
 spec fn voices_for(guests: [Turn], way: Way) -> Int {
   guests.count(guest => speaks_for(guest, way))
@@ -79,7 +84,7 @@ fn spoken_ways(guests: [Turn], part: Part) -> List<Way> {
   Set.of(guests.filter_map(guest => voice_of(guest, part)?.step.way)).into_list()
 }
 
-fn side_for(guests: [Turn], way: Way) -> Side {
+pub fn side_for(guests: [Turn], way: Way) -> Side {
   claim result.way == way and result.voices.size == voices_for(guests, way)
   claim result.notes.is_empty() != is_vouched(guests, way)
 
