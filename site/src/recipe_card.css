@@ -11,6 +11,13 @@
   rotate: -0.7deg;
 }
 
+.clean {
+  background: #fffef8;
+  box-shadow: 0 1px 2px #3b260f40, 0 8px 18px -8px #3b260f70;
+  color: #1d3f8f;
+  rotate: none;
+}
+
 .title {
   margin: 0;
   padding: 0 0.4rem 0.3rem;
@@ -35,7 +42,11 @@ button:hover { background: #f3d58a66; }
 button[aria-pressed="true"] { background: #f3c95f99; box-shadow: -4px 0 0 var(--rust); }
 .line { display: inline-block; padding: 0.14rem 0.4rem; }
 
-.line:not(.hand-1) { box-shadow: 0 1px 2px #3b260f66; animation: paste 0.35s ease-out; }
+.hand-2, .hand-3, .hand-4, .hand-5, .hand-6 {
+  box-shadow: 0 1px 2px #3b260f66;
+  animation: paste 0.35s ease-out;
+}
+
 .hand-2 { background: #e2cc9f; color: #38342f; rotate: 0.7deg; }
 .hand-3 { background: #fffef8; color: #1d3f8f; rotate: -0.6deg; }
 

@@ -71,20 +71,23 @@ test "every line of every final card shows the author, hands and habit that the 
       written_at = elders.find_where(it => it.writing == :change(part)) else elders.size - 1
       author = elders[written_at].cook
       (line, baked) = (elders[written_at].recipe.get(part), elders[0].recipe.get(part))
-      tab.click(line.line)
-      expect tab.texts(css(".provenance h3"))
+      tab.click(css("#final-cards button", text: line.line))
+      expect tab.texts(css("#final-cards .provenance h3"))
         == ["{author.called} wrote this in {author.place}, in {author.year}."]
-      expect tab.texts(css(".chain small"))
+      expect tab.texts(css("#final-cards .chain small"))
         == elders[..=written_at].reversed().map(it => "{it.cook.year}")
       if author != :gudrun {
-        expect tab.has_text(css(".provenance"), "because {cause(Step { way: line, by: author })}.")
+        expect tab.has_text(
+          css("#final-cards .provenance"),
+          "because {cause(Step { way: line, by: author })}.",
+        )
       }
 
       if baked == line {
-        expect tab.count(css(".unwritten")) == 0
+        expect tab.count(css("#final-cards .unwritten")) == 0
       } else {
         by = beginner(elders, part)
-        expect tab.texts(css(".unwritten")) == [
+        expect tab.texts(css("#final-cards .unwritten")) == [
           "But that isn't what {cousin.called} does. “{baked.line}” never reached this card. "
             + "{by.called} began it in {by.year}, because {cause(Step { way: baked, by })}.",
         ]

@@ -199,7 +199,7 @@ test "nobody speaks for a lost way, a habit with no note is kept, and the latest
 
 test "breaking a tie changes nothing that's saved, and nothing further up the page" {
   tab = open_with(first_game())
-  earlier = css(".spread, .talk, .comparison, .tracing")
+  earlier = css(".spread, .talk, .comparison, #final-cards")
   (saved, shown) = (tab.stored(:local, "family"), tab.texts(earlier))
   tab.click("Three hours")
   expect tab.stored(:local, "family") == saved and tab.texts(earlier) == shown

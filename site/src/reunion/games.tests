@@ -47,6 +47,9 @@ fn game_with(changes: [Move]) -> List<Decision> {
 
 pub fn first_game() -> List<Decision> { game_with([]) }
 
+// Sigga's moss covers the rye for everyone.
+pub fn moss_game() -> List<Decision> { game_with([move(:sigga, [:moss], :change(:flour))]) }
+
 // Joanne's note leaves Einar's low oven on Theo's card.
 pub fn two_ovens_game() -> List<Decision> {
   game_with([move(:joanne, [:raisins, :rice_cooker], :reason(:heat))])

@@ -3,11 +3,13 @@ import ../cooks { cousins, reunion_year }
 import ../family { Family }
 import ../pictures/loaf_picture { LoafPicture }
 import ../pictures/portrait { Portrait }
-import ../recipe { parts_from }
+import ../recipe { Part, parts_from }
 import ../turn { Turn }
 import ./cards { Cards }
+import ./clean_copy { clean_copy }
 import ./comparison { Comparison }
 import ./fifth_loaf { FifthLoaf }
+import ./fresh_card { FreshCard }
 import ./table_talk { TableTalk }
 import ./verdict { Judgment }
 import ./vote { TieBreaks, fifth_recipe }
@@ -15,6 +17,9 @@ import ./vote { TieBreaks, fifth_recipe }
 pub view Reunion(family: Family) {
   live guests = cousins.map(cousin => family.turns[cousin])
   var breaks: TieBreaks = parts_from(_ => none)
+
+  // The fresh card's pressed part is kept here, so that it outlasts a tie that takes the card away.
+  var pressed: Part? = none
 
   <article class="reunion">
     <header>
@@ -37,7 +42,7 @@ pub view Reunion(family: Family) {
       <p class="prose">"What only one cousin does is marked."</p>
       <Comparison guests={@guests}/>
     </section>
-    <section>
+    <section id="final-cards">
       <h2>"Out come the cards"</h2>
       <p class="prose">"Press any line to see who wrote it, when and why."</p>
       <Cards family={family}/>
@@ -50,6 +55,15 @@ pub view Reunion(family: Family) {
       </p>
       <FifthLoaf guests={@guests} breaks={edit @breaks}/>
     </section>
+    if clean_copy(@guests, @breaks) is some(card) {
+      <section id="fresh-card">
+        <h2>"A card to take home"</h2>
+        <p class="prose">
+          "They write it out afresh. Press any line to see how it came down to them."
+        </p>
+        <FreshCard family={family} guests={@guests} card={card} pressed={edit @pressed}/>
+      </section>
+    }
     <section>
       <h2>"The verdict"</h2>
       <Judgment guests={@guests} fifth={fifth_recipe(@guests, @breaks)}/>

@@ -5,12 +5,12 @@ import ../recipe { Part }
 import ../recipe_card { RecipeCard }
 import ../turn { Turn }
 
-pub view Tracing(card: Card, edit pressed: Part?, history: view(Part)) {
+pub view Tracing(card: Card, edit pressed: Part?, history: view(Part), is_clean: Bool = false) {
   // Until a line is pressed, the one with the longest story is shown.
   part = @pressed else card.oldest_change() else :flour
 
   <div class="tracing">
-    <RecipeCard card={card} selected={part} on.select={@pressed = value}/>
+    <RecipeCard card={card} is_clean={is_clean} selected={part} on.select={@pressed = value}/>
     <div class="panel provenance" aria-live="polite">
       <p class="eyebrow">{card.lines.get(part).way.line}</p>
       history(part)

@@ -1,0 +1,148 @@
+import test_tabs { BrowserTab, css, open_tab }
+import ../playing { click_each, open_with }
+import ../recipe { first_recipe }
+import ./games { first_game, hot_ground_game, moss_game, two_notes_game }
+
+with test_tabs
+
+fn lines(tab: BrowserTab) -> List<Text> { tab.texts(css("#fresh-card .recipe-card li")) }
+
+fn press(tab: BrowserTab, line: Str) { tab.click(css("#fresh-card button", text: line)) }
+
+// All that the panel says, apart from its rows.
+fn panel(tab: BrowserTab) -> List<Text> { tab.texts(css("#fresh-card .provenance :is(p, h3)")) }
+
+// Each row's names and years.
+fn rows(tab: BrowserTab) -> List<Text> { tab.texts(css("#fresh-card .chain")) }
+
+const to_mateo = "Carol 1972 David 1995 Mateo 2020"
+const to_wren = "Carol 1972 Kristin 1998 Wren 2022"
+const to_joanne = "Einar 1949 Peter 1976 Joanne 2001"
+const to_sigga = "Guðrún 1894 Sigga 1918"
+const by_gudrun = "Guðrún first wrote this in Laugarvatn, in 1894."
+
+test "the card comes with the loaf, as a clean copy, and shows its oldest workaround" {
+  tab = open_with(first_game())
+  expect not tab.is_visible("A card to take home") and lines(tab).is_empty()
+
+  tab.click("Three hours")
+  expect tab.texts(css(".reunion h2"))[3..]
+    == ["The fifth loaf", "A card to take home", "The verdict"]
+  expect lines(tab) == [
+    "Six cups of rye meal",
+    "A cup of brown sugar",
+    "A spoon of soda",
+    "Salt, and nothing else",
+    "Wet it with soured milk",
+    "Into the pot, lid tied down",
+    "Bake in the lowest oven, 110°C",
+    "Three hours is enough",
+  ]
+
+  slips_and_notes = ":is([class*=hand-], .note)"
+  expect tab.count(css("#fresh-card {slips_and_notes}")) == 0
+  expect tab.count(css("#final-cards {slips_and_notes}")) == 9
+
+  expect tab.texts(css("#fresh-card [aria-pressed=true]")) == ["Bake in the lowest oven, 110°C"]
+  expect panel(tab) == [
+    "Bake in the lowest oven, 110°C",
+    "Helga first wrote this in Winnipeg, in 1946.",
+    "That was because the ground in Winnipeg is cold.",
+  ]
+  expect rows(tab) == ["Helga 1946 {to_mateo}", "Helga 1946 {to_wren}"]
+  expect tab.count(css("#fresh-card .chain .portrait")) == 8
+}
+
+test "a pressed part stays pressed when a choice changes its line" {
+  tab = open_with(first_game())
+  tab.click("Three hours")
+  press(tab, "Three hours is enough")
+  expect panel(tab) == [
+    "Three hours is enough",
+    "Carol first wrote this in Duluth, in 1972.",
+    "That was because she worked nights.",
+  ]
+  expect rows(tab) == [to_mateo, to_wren]
+
+  tab.click("Twelve hours")
+  expect lines(tab)[7] == "Leave it overnight, twelve hours"
+  expect panel(tab) == ["Leave it overnight, twelve hours", by_gudrun]
+  expect rows(tab) == ["{to_sigga} {to_joanne} Theo 2024", "{to_sigga} {to_joanne} Hana 2025"]
+}
+
+test "there's a row for each voice, and each card keeps its own selection" {
+  tab = open_with(first_game())
+  tab.click("Twelve hours")
+  row_ends = css("#fresh-card .chain li:last-child")
+  press(tab, "A spoon of soda")
+  expect tab.texts(row_ends) == ["Wren 2022", "Theo 2024", "Hana 2025"]
+  press(tab, "Salt, and nothing else")
+  expect tab.texts(row_ends) == ["Mateo 2020", "Wren 2022", "Theo 2024", "Hana 2025"]
+
+  traced = css("#final-cards .provenance :is(.eyebrow, h3)")
+  expect tab.texts(traced)
+    == ["Bake in the lowest oven, 110°C", "Helga wrote this in Winnipeg, in 1946."]
+  tab.click(css("#final-cards button", text: "Six cups of rye meal"))
+  expect tab.texts(traced)[0] == "Six cups of rye meal"
+  expect panel(tab) == ["Salt, and nothing else", by_gudrun]
+}
+
+test "a workaround that reached all four cousins has four rows" {
+  tab = open_with(moss_game())
+  tab.click("Three hours")
+  expect lines(tab)[0] == "Half rye, half ground Iceland moss"
+  expect panel(tab) == [
+    "Half rye, half ground Iceland moss",
+    "Sigga first wrote this in Reykjavík, in 1918.",
+    "That was because the war had stopped the rye ships.",
+  ]
+  expect rows(tab) == [
+    "Sigga 1918 Helga 1946 {to_mateo}",
+    "Sigga 1918 Helga 1946 {to_wren}",
+    "Sigga 1918 {to_joanne} Theo 2024",
+    "Sigga 1918 {to_joanne} Hana 2025",
+  ]
+}
+
+test "with no workaround the flour is shown, and a tie from another tab takes the card away" {
+  tab = open_with(hot_ground_game())
+  tab.click("Twelve hours")
+  expect lines(tab) == Part.all.map(part => copy first_recipe.get(part).line)
+  expect panel(tab) == ["Six cups of rye meal", by_gudrun]
+
+  click_each(open_tab("/"), ["Hana, 2025", "Heat: the reason", "Pack it for the reunion"])
+  expect tab.texts(css("#pooling-heat .option")) == ["Hot ground", "A rice cooker"]
+  expect not tab.is_visible("A card to take home") and lines(tab).is_empty()
+
+  tab.click("A rice cooker")
+  expect panel(tab) == [
+    "Shut it in the rice cooker",
+    "Joanne first wrote this in Singapore, in 2001.",
+    "That was because her flat had no stove.",
+  ]
+  expect rows(tab) == ["Joanne 2001 Theo 2024", "Joanne 2001 Hana 2025"]
+}
+
+test "a cousin who covered the line has no row, and one who gave up a habit has the line's" {
+  var game = hot_ground_game()
+  game[8].writing = :change(:heat)
+  tab = open_with(game)
+  expect tab.texts(css("#pooling-heat .standing"))
+    == ["Mateo and Hana covered this line, and so say nothing. No note vouches for a rice cooker."]
+
+  tab.click("Twelve hours")
+  press(tab, "Bury it in the hot ground")
+  expect panel(tab) == ["Bury it in the hot ground", by_gudrun]
+  expect rows(tab) == ["{to_sigga} Helga 1946 {to_wren}"]
+}
+
+test "a workaround with one voice has one row" {
+  tab = open_with(two_notes_game())
+  click_each(tab, ["A pan of steam", "Twelve hours"])
+  expect panel(tab) == [
+    "Steam it over simmering water",
+    "Einar first wrote this in Hull, in 1949.",
+    "That was because the ground in Hull is cold.",
+  ]
+  expect rows(tab) == ["{to_joanne} Theo 2024"]
+}
