@@ -1,4 +1,5 @@
 import test_tabs { BrowserTab, css, open_tab }
+import ../cooks { cousins }
 import ../playing { click_each, open_with }
 import ../recipe { first_recipe }
 import ./games { first_game, hot_ground_game, moss_game, two_notes_game }
@@ -145,4 +146,20 @@ test "a workaround with one voice has one row" {
     "That was because the ground in Hull is cold.",
   ]
   expect rows(tab) == ["{to_joanne} Theo 2024"]
+}
+
+test "four rows of six fit inside the panel on a phone" {
+  set_time_limit(120s)
+  tab = open_with(hot_ground_game())
+  tab.click("Twelve hours")
+  expect tab.count(css("#fresh-card .chain li")) == 24
+  for width in [320, 360, 390, 430] {
+    tab.resize(width, 740)
+    expect not tab.overflows_horizontally(css("html"))
+    frame = tab.bounding_box(css("#fresh-card .provenance"))
+    for cousin in cousins {
+      row = tab.bounding_box(css("[aria-label='How it came down to {cousin.called}']"))
+      expect row.x - frame.x == frame.x + frame.width - (row.x + row.width)
+    }
+  }
 }
