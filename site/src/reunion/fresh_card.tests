@@ -1,8 +1,8 @@
 import test_tabs { BrowserTab, css, open_tab }
 import ../cooks { cousins }
-import ../playing { click_each, open_with }
+import ../playing { click_each, open_with, save_elsewhere }
 import ../recipe { first_recipe }
-import ./games { first_game, hot_ground_game, moss_game, two_notes_game }
+import ./games { first_game, hot_ground_game, late_oven_game, moss_game, two_notes_game }
 
 with test_tabs
 
@@ -146,6 +146,54 @@ test "a workaround with one voice has one row" {
     "That was because the ground in Hull is cold.",
   ]
   expect rows(tab) == ["{to_joanne} Theo 2024"]
+}
+
+test "a line that two cooks wrote names the earlier first, and its rows keep the cousins' order" {
+  tab = open_with(late_oven_game())
+  tab.click("Three hours")
+  expect panel(tab) == [
+    "Bake in the lowest oven, 110°C",
+    "Einar first wrote this in Hull, in 1949.",
+    "That was because the ground in Hull is cold.",
+    "Kristin first wrote this in Seattle, in 1998.",
+    "That was because the ground in Seattle is cold.",
+  ]
+  expect rows(tab) == ["Kristin 1998 Wren 2022", "{to_joanne} Theo 2024"]
+}
+
+test "until a line is pressed, the panel moves with the oldest workaround" {
+  tab = open_with(hot_ground_game())
+  tab.click("Twelve hours")
+  expect panel(tab)[0] == "Six cups of rye meal"
+  tab.click("Three hours")
+  expect panel(tab)[0] == "Three hours is enough"
+}
+
+test "a pressed part outlasts a tie from another tab, but not a visit to a kitchen" {
+  var tied = hot_ground_game()
+  tied[11].writing = :reason(:heat)
+  tab = open_with(hot_ground_game())
+  tab.click("Twelve hours")
+  press(tab, "A spoon of soda")
+  save_elsewhere(tab, tied)
+  expect lines(tab).is_empty()
+  tab.click("A rice cooker")
+  expect panel(tab)[0] == "A spoon of soda"
+
+  click_each(tab, ["Hana, 2025", "The reunion, 2026", "A rice cooker", "Twelve hours"])
+  expect panel(tab)[0] == "Shut it in the rice cooker"
+}
+
+test "pressing the fresh card's lines changes nothing that's saved, and nothing else on the page" {
+  tab = open_with(first_game())
+  click_each(tab, ["Three hours", "The fifth loaf", "Theo's card"])
+  others = css(".spread, .reunion > section:not(#fresh-card), .option:has(:checked)")
+  (saved, shown) = (tab.stored(:local, "family"), tab.texts(others))
+  for line in lines(tab) {
+    press(tab, line)
+    expect panel(tab)[0] == line
+    expect tab.stored(:local, "family") == saved and tab.texts(others) == shown
+  }
 }
 
 test "four rows of six fit inside the panel on a phone" {
