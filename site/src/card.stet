@@ -28,6 +28,13 @@ pub fn Card.reason_for(self, step: Step) -> Note? {
 
 // The part whose line was changed longest ago. Returns none if every line is Guðrún's.
 pub fn Card.oldest_change(self) -> Part? {
+  claim (result is none) == every part: Part { @lines.get(part).by == :gudrun }
+  claim if result is some(oldest) {
+    @lines.get(oldest).by != :gudrun and every part: Part {
+      @lines.get(part).by == :gudrun or @lines.get(oldest).by.year <= @lines.get(part).by.year
+    }
+  }
+
   changed = Part.all.filter(part => @lines.get(part).by != :gudrun)
   changed.min_by(part => @lines.get(part).by.year)
 }

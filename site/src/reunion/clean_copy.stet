@@ -1,21 +1,74 @@
 // Writes the fifth loaf out as a card, and works out how each line came down to the cousins.
-import ../card { Card }
+import ../card { Card, Step }
 import ../cooks { Cook }
 import ../family { Family }
-import ../recipe { Way, parts_from }
+import ../recipe { Part, Recipe, Way, parts_from }
 import ../turn { Turn }
-import ./vote { TieBreaks, fifth_recipe, side_for }
+import ./voices { speaks_for }
+import ./vote { Side, TieBreaks, fifth_recipe, nothing_comes_from_nowhere, side_for }
+
+spec fn is_earliest(side: Side, step: Step) -> Bool {
+  side.voices.any(voice => voice.step == step)
+    and every voice in side.voices { step.by.year <= voice.step.by.year }
+}
 
 // Returns none while there's no fifth loaf. A line that has several sources goes by the earliest.
 pub fn clean_copy(guests: [Turn], breaks: TieBreaks) -> Card? {
+  // The card is there just while the loaf is, and says just what went into it.
+  claim (result is none) == (fifth_recipe(guests, breaks) is none)
+  claim if result is some(card) and fifth_recipe(guests, breaks) is some(loaf) {
+    card.notes.is_empty() and every part: Part { card.lines.get(part).way == loaf.get(part) }
+  }
+
+  claim if result is some(card) {
+    every part: Part {
+      is_earliest(side_for(guests, card.lines.get(part).way), card.lines.get(part))
+    }
+  }
+
+  claim never panics
+
   recipe = try fifth_recipe(guests, breaks)
-  Card { lines: parts_from(part => side_for(guests, recipe.get(part)).sources()[0]), notes: [] }
+  prove every part: Part { guests.any(guest => speaks_for(guest, recipe.get(part))) } by {
+    nothing_comes_from_nowhere(guests, breaks, part)
+  }
+
+  written_out(guests, recipe)
+}
+
+fn written_out(guests: [Turn], recipe: Recipe) -> Card {
+  proved require every part: Part { guests.any(guest => speaks_for(guest, recipe.get(part))) }
+
+  claim result.notes.is_empty()
+  claim every part: Part {
+    result.lines.get(part) == earliest_source(guests, recipe.get(part))
+  }
+
+  claim never panics
+
+  Card { lines: parts_from(part => earliest_source(guests, recipe.get(part))), notes: [] }
+}
+
+fn earliest_source(guests: [Turn], way: Way) -> Step {
+  proved require guests.any(guest => speaks_for(guest, way))
+
+  claim result.way == way and is_earliest(side_for(guests, way), result)
+  claim never panics
+
+  side = side_for(guests, way)
+  sources = side.sources()
+  prove sources.has(side.voices[0].step) and sources.has(sources[0])
+  sources[0]
 }
 
 // The hands that a way passed through, on its way to one of the cousins who spoke for it.
 pub data Descent { cousin: Cook, hands: List<Turn> }
 
 pub fn descents(family: Family, guests: [Turn], way: Way) -> List<Descent> {
+  // There's a row for each cousin who spoke for the way, in their order.
+  claim result.map(row => row.cousin)
+    == guests.filter(guest => speaks_for(guest, way)).map(guest => guest.cook)
+
   side_for(guests, way).voices
     .map(voice => Descent { cousin: voice.cook, hands: family.trace(voice.cook, voice.step) })
 }

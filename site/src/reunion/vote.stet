@@ -13,6 +13,13 @@ pub data Side { way: Way, voices: List<Voice>, notes: List<Note> }
 
 // The steps that a side's voices have its way from, each once and the earliest first.
 pub fn Side.sources(self) -> List<Step> {
+  claim every step: Step { result.has(step) == @voices.any(voice => voice.step == step) }
+  claim every later in 0..result.size {
+    every earlier in 0..later {
+      result[earlier] != result[later] and result[earlier].by.year <= result[later].by.year
+    }
+  }
+
   Set.of(@voices.map(voice => voice.step)).into_list().sorted_by(step => step.by.year)
 }
 
@@ -88,9 +95,21 @@ pub fn side_for(guests: [Turn], way: Way) -> Side {
   claim result.way == way and result.voices.size == voices_for(guests, way)
   claim result.notes.is_empty() != is_vouched(guests, way)
 
+  // Its voices are those of the cousins who speak for it, in their order.
+  claim result.voices.map(voice => voice.cook)
+    == guests.filter(guest => speaks_for(guest, way)).map(guest => guest.cook)
+  claim every voice in result.voices {
+    voice.step.way == way and guests.any(guest => voice_of(guest, way.part) == voice)
+  }
+
   var voices = List<Voice>()
   for done, guest in guests {
     invariant voices.size == voices_for(guests[..done], way)
+    invariant voices.map(voice => voice.cook)
+      == guests[..done].filter(earlier => speaks_for(earlier, way)).map(earlier => earlier.cook)
+    invariant every voice in voices {
+      voice.step.way == way and guests.any(speaker => voice_of(speaker, way.part) == voice)
+    }
 
     if voice_of(guest, way.part) is some(voice) and voice.step.way == way { voices.push(voice) }
   }
