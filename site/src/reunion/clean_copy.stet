@@ -1,11 +1,14 @@
 // Writes the fifth loaf out as a card, and works out how each line came down to the cousins.
 import ../card { Card, Step }
 import ../cooks { Cook }
-import ../family { Family }
-import ../recipe { Part, Recipe, Way, parts_from }
+import ../family { Family, every_line_traces, every_step_has_its_cause, the_trace_is_true }
+import ../recipe { Part, Recipe, Way, first_recipe, parts_from }
 import ../turn { Turn }
-import ./voices { speaks_for }
-import ./vote { Side, TieBreaks, fifth_recipe, nothing_comes_from_nowhere, side_for }
+import ./voices { speaks_for, voice_of }
+import ./vote {
+  Side, TieBreaks, a_habit_never_wins, fifth_recipe, is_reunion, nothing_comes_from_nowhere,
+  side_for,
+}
 
 spec fn is_earliest(side: Side, step: Step) -> Bool {
   side.voices.any(voice => voice.step == step)
@@ -71,4 +74,45 @@ pub fn descents(family: Family, guests: [Turn], way: Way) -> List<Descent> {
 
   side_for(guests, way).voices
     .map(voice => Descent { cousin: voice.cook, hands: family.trace(voice.cook, voice.step) })
+}
+
+// Nobody is said to have written a line that they didn't. Each row begins with a cook who wrote it,
+// and runs from parent to child down to its cousin. Everyone in it left that line on their card.
+pub proof fn every_row_is_true(
+  family: Family,
+  guests: [Turn],
+  breaks: TieBreaks,
+  part: Part,
+  at: Int,
+) {
+  require is_reunion(family, guests) and fifth_recipe(guests, breaks) is not none
+
+  spec way = fifth_recipe(guests, breaks)?.get(part) else first_recipe.get(part)
+  spec voices = side_for(guests, way).voices
+
+  require 0 <= at < voices.size
+
+  spec (step, row) = (voices[at].step, descents(family, guests, way)[at])
+
+  claim step.way == way
+    and row.hands.first()?.cook == step.by
+    and row.hands.last()?.cook == row.cousin
+  claim every i in 1..row.hands.size { row.hands[i].cook.parent == row.hands[i - 1].cook }
+  claim every turn in row.hands { turn.card.lines.get(part) == step }
+  claim if way.is_workaround() {
+    family.turns.get(step.by)?.writing == :change(part)
+  } else {
+    step.by == :gudrun
+  }
+
+  spec cousin = voices[at].cook
+  spec guest = family.turns[cousin]
+  prove way.part == part
+  prove guests.has(guest) and family.turns.has(cousin) and voice_of(guest, part) == voices[at]
+  a_habit_never_wins(family, guests, breaks, guest, part)
+  prove step == guest.card.lines.get(part)
+  prove row.cousin == cousin and row.hands == family.trace(cousin, step)
+  every_line_traces(family, cousin, part)
+  the_trace_is_true(family, cousin, part)
+  if step.by != :gudrun { every_step_has_its_cause(family, step.by, part) }
 }

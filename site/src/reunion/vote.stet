@@ -2,8 +2,9 @@
 import ../card { Note, Step }
 import ../cooks { Cook }
 import ../family { Family }
-import ../recipe { Part, Parts, Recipe, Way, parts_from }
+import ../recipe { Part, Parts, Recipe, Way, first_recipe, parts_from }
 import ../turn { Turn }
+import ./habits { a_habit_is_outnumbered }
 import ./voices {
   Voice, somebody_speaks, speaks_for, voice_of, vouches, vouching_notes, who_speaks,
 }
@@ -267,4 +268,46 @@ pub proof fn no_part_is_left_open(family: Family, guests: [Turn], part: Part) {
   prove running.max_by(side => side.voices.size) is some(best)
     and best.way.part == part
     and leads(guests, best.way)
+}
+
+// Whether these are the four cousins' turns in this family.
+pub spec fn is_reunion(family: Family, guests: [Turn]) -> Bool {
+  guests.size == 4
+    and family.turns.get(:mateo) == guests[0]
+    and family.turns.get(:wren) == guests[1]
+    and family.turns.get(:theo) == guests[2]
+    and family.turns.get(:hana) == guests[3]
+}
+
+// However the family has played, a habit never wins. So each voice for a step of the fifth loaf is
+// for a line on that cousin's own card.
+pub proof fn a_habit_never_wins(
+  family: Family,
+  guests: [Turn],
+  breaks: TieBreaks,
+  guest: Turn,
+  part: Part,
+) {
+  require is_reunion(family, guests) and guests.has(guest)
+  require fifth_recipe(guests, breaks) is some(loaf) and speaks_for(guest, loaf.get(part))
+
+  claim voice_of(guest, part)?.step == guest.card.lines.get(part)
+
+  loaf = fifth_recipe(guests, breaks) else return
+  if voice_of(guest, part)?.stance != :remembers { return }
+
+  spec (habit, first) = (loaf.get(part), first_recipe.get(part))
+
+  prove family.turns.get(guest.cook) == guest and guest.cook.generation == 6
+  a_habit_is_outnumbered(family, guest.cook, part, :mateo)
+  a_habit_is_outnumbered(family, guest.cook, part, :wren)
+  a_habit_is_outnumbered(family, guest.cook, part, :theo)
+  a_habit_is_outnumbered(family, guest.cook, part, :hana)
+  prove habit != first and habit.part == part and first.part == part
+  prove leads(guests, habit)
+  prove not is_vouched(guests, habit)
+  prove voices_for(guests, first) == 3
+  prove every other in guests { not (speaks_for(other, first) and speaks_for(other, habit)) }
+  prove voices_for(guests, habit) <= 1
+  prove can_win(guests, first)
 }

@@ -1,7 +1,6 @@
 import ../cooks { Cook, cousins }
 import ../family { Decision, Family, replay }
 import ../helpers { guests_of, random_game, recipe_with }
-import ../recipe { first_recipe }
 import ./games {
   choosing, covered_note_game, first_game, hot_ground_game, lost_rye_game, steam_game,
   two_ovens_game,
