@@ -1,9 +1,8 @@
 // Why a habit never gets into the fifth loaf. These are only proofs, and never run.
 import ../card { Note, first_card, is_fair }
 import ../cooks { Cook, trouble_with }
-import ../family { Family, every_habit_traces, every_line_traces, every_note_traces }
-import ../recipe { Part, Way, first_recipe }
-import ../turn { Turn }
+import ../family { Family, every_habit_traces }
+import ../recipe { Part, first_recipe }
 import ./voices { speaks_for, voice_of, vouches }
 
 // A cook with no trouble in a part hands its line on, and bakes that or what they watched.
@@ -30,7 +29,6 @@ proof fn only_three_habits_arrive(family: Family, cook: Cook, part: Part) {
   spec habit = family.turns[cook].made.get(part).step
 
   prove is_fair(cook, family.turns[cook].knew, part, family.turns[cook].made.get(part))
-  prove habit != family.turns[cook].card.lines.get(part)
   every_habit_traces(family, cook, part)
   prove is_fair(habit.by, family.turns[habit.by].knew, part, family.turns[habit.by].made.get(part))
   prove trouble_with(habit.by, part) is some(trouble) and trouble.ideas.has(habit.way)
@@ -87,7 +85,7 @@ spec fn is_only_trouble(cook: Cook, part: Part) -> Bool {
   (cook, part) is (:peter, :extra) | (:kristin, :liquid)
 }
 
-// Unless they write the change, every card keeps Guðrún's line.
+// Unless that cook writes the change, every card keeps Guðrún's line.
 proof fn the_first_line_stands(family: Family, troubled: Cook, part: Part, cook: Cook) {
   require is_only_trouble(troubled, part) and family.turns.has(cook)
   require family.turns.has(troubled) and family.turns[troubled].writing != :change(part)
@@ -132,11 +130,10 @@ pub proof fn a_habit_is_outnumbered(family: Family, keeper: Cook, part: Part, co
   claim family.turns[cousin].card.lines.get(part).way == first
   claim if cousin != keeper { speaks_for(family.turns[cousin], first) }
 
-  prove family.turns[keeper].made.get(part).source == :memory
   only_three_habits_arrive(family, keeper, part)
   if part == :heat {
     wren_has_a_note_on_the_heat(family)
-    prove false
+    prove false  // She gives that habit up, so she isn't speaking for it.
     return
   }
 
@@ -146,9 +143,7 @@ pub proof fn a_habit_is_outnumbered(family: Family, keeper: Cook, part: Part, co
   a_habit_was_not_written(family, keeper, troubled, part)
   the_first_line_stands(family, troubled, part, keeper)
   the_first_line_stands(family, troubled, part, cousin)
-  prove turn.card.lines.get(part).way == first and turn.card.lines.get(part).by == :gudrun
   prove is_fair(cousin, turn.knew, part, turn.made.get(part))
-  prove turn.writing != :change(part)
   prove turn.card.lines.get(part) == turn.knew.card.lines.get(part)
   if cousin != keeper and turn.made.get(part).source == :memory {
     only_three_habits_arrive(family, cousin, part)
