@@ -43,3 +43,56 @@ An owner could fairly want each of these as it is, but each could cost or puzzle
 6. **Two cooks can each have "first" written a line.** In that same game, the fresh card says "Einar
    first wrote this in Hull, in 1949." and then "Kristin first wrote this in Seattle, in 1998."
    Naming both is README.md's reading, but the second "first" reads as a mistake.
+
+## 2027-01-09, of 5a4dbeb
+
+**One bug found.** It's rare, but it loses most of a game.
+
+### The bug: a tab can stop saving for good, though there's room again
+**Input.** Start from an empty browser, and play TICKET.md's first game.
+1. In tab A, finish Sigga's turn. Fill the site's localStorage with other keys, as another page on
+   the same origin could.
+2. Finish Helga's turn. The page says "Your changes couldn't be saved on this device." Dismiss that,
+   and remove the other keys.
+3. Open tab B, which begins in Helga's kitchen. Finish her turn, with the same choices or with
+   others, and close B.
+4. In A, play the other ten turns, through to the reunion. Reload.
+
+**The right answer** is the reunion. README.md says that finished turns are saved, and all ten were
+finished with room to spare. Failing that, the page should have said that they weren't being saved.
+
+**What it did.** A showed no notice for any of the ten turns, and saved none of them. The reload
+opened in Einar's kitchen, with only Sigga's and Helga's turns, and no other key held the rest.
+
+Without step 3, or if B is only opened, all twelve turns are kept. It also happens when B bakes a
+cook on the other branch, and A's tree then never shows B's turns. If the notice isn't dismissed it
+stays up, but A still doesn't save.
+
+### What else was tried
+All of it was on the released page, in Chromium, and none of it showed a bug.
+- A whole game by keyboard alone, and another by touch on a phone held sideways. Going about the
+  tree on an upright phone, where each screen began at its top.
+- Double presses on a kitchen's options, with and without reduced motion. The second press never
+  chose anything else. At ten window sizes, "Forget them" only came up under "Start over" at 320 by
+  200, and a double press there didn't accept it.
+- Coming Back to a cached page after another tab had played on or started over, waking a frozen tab,
+  clearing the site's data under an open game, and a save with fields that the page doesn't know.
+- 2,885 random presses, reloads and Backs across three tabs. Nothing panicked, and each tab's tree
+  always showed the cooks who were saved.
+- The 635 loaves drawn at 150 reunions, which all fit their frames. I looked at 20 of them beside
+  their words, including raw and burnt ones and a tall one from each vessel.
+- A processor slowed six times, where five presses each took under half a second. Going in and out
+  of the reunion 120 times, which left no nodes or listeners behind.
+- Large default text, high-contrast colors, and the reunion's print layout.
+
+### For the owner to decide
+These are in addition to the six above.
+1. **The notice of a failed save only comes once.** In a single tab, dismiss it while storage is
+   still full, and finish another turn. That isn't saved either, and nothing says so.
+2. **On a phone, pressing a card's first line can seem to do nothing but mark it.** At 390 by 740,
+   with that line in the middle of the screen, the trace is below the bottom edge, and the page
+   doesn't move. That's so for both the cousins' cards and the fresh card.
+3. **Large default text pushes a kitchen's choices off the side.** With the browser's font at 24px
+   in a window 800px wide, Einar's kitchen scrolls sideways by 128px.
+4. **In high-contrast colors, the tallies' eight marks all look empty.** The count is still given
+   in words, but not which steps were kept.
