@@ -2,6 +2,8 @@
 import json
 import test_tabs { BrowserTab, css, open_blank_tab }
 import ./family { Decision }
+import ./recipe { Part }
+import ./words { capitalized }
 
 // Saves these decisions as another tab would. A tab that's frozen doesn't hear of that.
 pub fn save_elsewhere(tab: BrowserTab, decisions: List<Decision>, is_heard: Bool = true) {
@@ -32,3 +34,21 @@ pub fn choose_last_options(tab: BrowserTab) {
 }
 
 pub fn heading(tab: BrowserTab) -> Text { tab.texts(css("main h1")).join(" ") }
+
+// Takes this turn in the kitchen that's showing, and says yes if that takes back any others.
+pub fn finish_turn(tab: BrowserTab, decision: Decision) {
+  for part in Part.all {
+    label = capitalized(decision.recipe.get(part).label)
+    option = css("[name=part-{part.name}][aria-label=\"{label}\"]")
+    if tab.count(option) == 1 { tab.click(option) }
+  }
+
+  match decision.writing {
+    :change(part) => tab.click("{part.title}: the change")
+    :reason(part) => tab.click("{part.title}: the reason")
+    :nothing => {}
+  }
+
+  tab.click(css("footer button"))
+  if tab.is_visible("Change it") { tab.click("Change it") }
+}
