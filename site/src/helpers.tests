@@ -10,19 +10,23 @@ pub fn recipe_with(ways: [Way]) -> Recipe {
   parts_from(part => ways.last_where(way => way.part == part) else first_recipe.get(part))
 }
 
-// A whole game, in which each choice is made at random from those on offer.
+// A turn in which each choice is made at random from those on offer.
+pub fn random_decision(edit rng: random.Rng, cook: Cook, knew: Knowledge) -> Decision {
+  made = parts_from(part => {
+    offered = choices(cook, knew, part)
+    offered[rng.below(offered.size)]
+  })
+
+  possible = writings(made)
+  recipe = parts_from(part => made.get(part).step.way)
+  Decision { cook, recipe, writing: possible[rng.below(possible.size)] }
+}
+
 pub fn random_game(seed: u64) -> List<Decision> {
   var rng = random.new(seed), family = Family(), decisions = List<Decision>()
   for cook in Cook.all {
     knew = family.knowledge_of(cook) else continue
-    made = parts_from(part => {
-      offered = choices(cook, knew, part)
-      offered[rng.below(offered.size)]
-    })
-
-    possible = writings(made)
-    recipe = parts_from(part => made.get(part).step.way)
-    decision = Decision { cook, recipe, writing: possible[rng.below(possible.size)] }
+    decision = random_decision(edit rng, cook, knew)
     family.add(decision)
     decisions.push(decision)
   }

@@ -1,5 +1,10 @@
 // What's saved and what's said when the browser has no room.
-import test_tabs { BrowserTab, css }
+import json { Json }
+import random
+import test_tabs { BrowserTab, css, wait }
+import ./cooks { Cook }
+import ./family { Decision, replay }
+import ./helpers { random_decision }
 import ./playing { click_each, finish_turn, heading, open_with }
 import ./reunion/games { first_game }
 
@@ -40,4 +45,78 @@ test "starting over brings the notice back too, if that can't be saved" {
   tab = open_with_helga_unsaved()
   click_each(tab, ["Start over", "Forget them"])
   expect times_said(tab, not_saved) == 1
+}
+
+data Save is Json { decisions: List<Decision> = [] }
+
+fn saved_in(tab: BrowserTab) -> List<Decision> {
+  json.decode<Save>(tab.stored(:local, "family") else panic("nothing is saved")).decisions
+}
+
+fn cooks_with_loaves(tab: BrowserTab) -> List<Text> { tab.texts(css(".relative:has(.tiny-slice)")) }
+
+// A turn for any cook whose parent has baked, whether or not they've had one already.
+fn random_turn(edit rng: random.Rng, game: [Decision]) -> Decision {
+  family = replay(game)
+  ready = Cook.all.filter(cook => family.knowledge_of(cook) is not none)
+  cook = ready[rng.below(ready.size)]
+  random_decision(edit rng, cook, family.knowledge_of(cook) else panic("this cook is ready"))
+}
+
+fn after_turn(game: [Decision], turn: Decision) -> List<Decision> {
+  if game.has(turn) {
+    game
+  } else {
+    game.filter(it => not it.cook.comes_from(turn.cook)) + [turn]
+  }
+}
+
+// What a player can expect of a tab, by README.md's rules.
+data Expected {
+  shown: List<Decision>,
+  saved: List<Decision>,
+  is_full: Bool = false,
+  says_not_saved: Bool = false,
+}
+
+fn Expected.move_on(edit self, game: List<Decision>) {
+  @shown = game
+  if not @is_full { @saved = game }
+  @says_not_saved = @shown != @saved
+}
+
+fn Expected.check(self, tab: BrowserTab) {
+  expect saved_in(tab) == @saved
+  expect cooks_with_loaves(tab)
+    == Cook.all.filter(cook => replay(@shown).turns.has(cook)).map(cook => copy cook.called)
+  expect times_said(tab, not_saved) == if @says_not_saved { 1 } else { 0 }
+}
+
+test "whatever the player does, and whenever there's room, it's saved or the page says it isn't" {
+  set_time_limit(120s)
+  var rng = random.new(each(0..8))
+  var expected = Expected { shown: first_game()[..2], saved: first_game()[..2] }
+  tab = open_with(expected.saved)
+  for _ in 0..20 {
+    expected.is_full = rng.below(3) > 0
+    tab.set_storage_full(expected.is_full)
+    if rng.below(10) == 0 {
+      click_each(tab, ["Start over", "Forget them", "Bury the pot"])
+      wait(4s)
+      tab.click("Hand the card to Sigga")
+      expected.move_on([])
+    } else {
+      turn = random_turn(edit rng, expected.shown)
+      tab.click("{turn.cook.called}, {turn.cook.year}")
+      finish_turn(tab, turn)
+      expected.move_on(after_turn(expected.shown, turn))
+    }
+
+    expected.check(tab)
+    if expected.says_not_saved and rng.below(2) == 0 {
+      tab.click("Dismiss")
+      expected.says_not_saved = false
+      expected.check(tab)
+    }
+  }
 }
