@@ -31,6 +31,14 @@ view Page() {
     } else {
       <div class="chapter"><main><Chapter/></main><FamilyTree/></div>
     }
+    if game.says_not_saved { <NotSaved/> }
+  </div>
+}
+
+view NotSaved() {
+  <div class="not-saved" role="alert">
+    <span>"Your changes couldn't be saved on this device."</span>
+    <button class="link" on.click={game.dismiss_not_saved()}>"Dismiss"</button>
   </div>
 }
 

@@ -13,7 +13,9 @@ pub type Screen = opening | first_loaf | kitchen(Cook) | reunion
 
 data Saved is Json { decisions: List<Decision> = [] }
 
-live saved = storage.slot("family", Saved {})
+// The slot's own notice doesn't come back once it's dismissed, so the page draws one instead.
+live saved = storage.slot("family", Saved {}, shows_notice: false)
+pub var says_not_saved = false
 var visited: Screen? = none
 
 pub live family = replay(@saved.value.decisions)
@@ -76,7 +78,9 @@ pub action finish(take turn: Turn) {
 
 // This goes by the newest save, which this tab may not have heard of yet.
 fn keep(turn: Turn, agreed: [Cook]) -> Outcome {
-  @saved.change(it => record(edit it.decisions, turn, agreed))
+  outcome = @saved.change(it => record(edit it.decisions, turn, agreed))
+  if outcome == :kept { @says_not_saved = @saved.has_failed }
+  outcome
 }
 
 spec fn names_all(question: Str, cooks: [Cook]) -> Bool {
@@ -106,4 +110,9 @@ pub action start_over() {
   }
 }
 
-fn forget_all() { @saved.set(Saved {}) }
+fn forget_all() {
+  @saved.set(Saved {})
+  @says_not_saved = @saved.has_failed
+}
+
+pub fn dismiss_not_saved() { @says_not_saved = false }
