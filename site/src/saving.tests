@@ -1,7 +1,7 @@
 // What's saved and what's said when the browser has no room.
 import json { Json }
 import random
-import test_tabs { BrowserTab, css, wait }
+import test_tabs { BrowserTab, css, open_tab, wait }
 import ./cooks { Cook }
 import ./family { Decision, replay }
 import ./helpers { random_decision }
@@ -11,9 +11,18 @@ import ./reunion/games { first_game }
 with test_tabs
 
 const not_saved = "Your changes couldn't be saved on this device."
+const not_kept = "Another tab saved first, so the turns that couldn't be saved here weren't kept."
 
 fn times_said(tab: BrowserTab, notice: Str) -> Int {
   tab.screen().split_text(notice).list().size - 1
+}
+
+fn cooks_with_loaves(tab: BrowserTab) -> List<Text> { tab.texts(css(".relative:has(.tiny-slice)")) }
+
+data Save is Json { decisions: List<Decision> = [] }
+
+fn saved_in(tab: BrowserTab) -> List<Decision> {
+  json.decode<Save>(tab.stored(:local, "family") else panic("nothing is saved")).decisions
 }
 
 // A tab in the first game, where Helga's turn couldn't be saved and the notice was dismissed.
@@ -47,13 +56,50 @@ test "starting over brings the notice back too, if that can't be saved" {
   expect times_said(tab, not_saved) == 1
 }
 
-data Save is Json { decisions: List<Decision> = [] }
+test "a tab goes on saving, and says nothing, after another tab saves the turn that it couldn't" {
+  tab = open_with_helga_unsaved()
+  tab.set_storage_full(false)
+  other = open_tab("/")
+  expect heading(other) == "Helga, Winnipeg, 1946"
+  finish_turn(other, first_game()[1])
+  other.close()
+  expect times_said(tab, not_saved) == 0 and times_said(tab, not_kept) == 0
 
-fn saved_in(tab: BrowserTab) -> List<Decision> {
-  json.decode<Save>(tab.stored(:local, "family") else panic("nothing is saved")).decisions
+  for decision in first_game()[2..] { finish_turn(tab, decision) }
+  tab.reload()
+  expect heading(tab) == "The reunion"
 }
 
-fn cooks_with_loaves(tab: BrowserTab) -> List<Text> { tab.texts(css(".relative:has(.tiny-slice)")) }
+test "another tab's turn stands in place of an unsaved one, and the page says so" {
+  tab = open_with_helga_unsaved()
+  tab.set_storage_full(false)
+  other = open_tab("/")
+  click_each(other, ["Rye meal", "A pan of steam", "Heat: the change", "Hand it down"])
+  other.close()
+  expect times_said(tab, not_kept) == 1
+
+  finish_turn(tab, first_game()[2])
+  expect tab.texts(css(".recipe-card .line"))[6] == "Steam it over simmering water"
+  tab.reload()
+  expect heading(tab) == "Carol, Duluth, 1972"
+}
+
+test "another tab's turn on the other branch stands, and the unsaved one can be taken again" {
+  tab = open_with_helga_unsaved()
+  tab.set_storage_full(false)
+  other = open_tab("/")
+  other.click("Einar, 1949")
+  finish_turn(other, first_game()[2])
+  other.close()
+  expect times_said(tab, not_kept) == 1
+  expect cooks_with_loaves(tab) == ["Guðrún", "Sigga", "Einar"]
+
+  tab.click("Helga, 1946")
+  finish_turn(tab, first_game()[1])
+  tab.reload()
+  expect heading(tab) == "Carol, Duluth, 1972"
+  expect saved_in(tab) == [first_game()[0], first_game()[2], first_game()[1]]
+}
 
 // A turn for any cook whose parent has baked, whether or not they've had one already.
 fn random_turn(edit rng: random.Rng, game: [Decision]) -> Decision {
