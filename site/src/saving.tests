@@ -5,7 +5,7 @@ import test_tabs { BrowserTab, css, open_tab, wait }
 import ./cooks { Cook }
 import ./family { Decision, replay }
 import ./helpers { random_decision }
-import ./playing { click_each, finish_turn, heading, open_with }
+import ./playing { click_each, finish_turn, heading, open_with, save_elsewhere }
 import ./reunion/games { first_game }
 
 with test_tabs
@@ -121,14 +121,29 @@ fn after_turn(game: [Decision], turn: Decision) -> List<Decision> {
 data Expected {
   shown: List<Decision>,
   saved: List<Decision>,
+  known: List<Decision>,  // The save, as this tab last saw it.
   is_full: Bool = false,
   says_not_saved: Bool = false,
+  says_not_kept: Bool = false,
 }
 
-fn Expected.move_on(edit self, game: List<Decision>) {
-  @shown = game
+fn Expected.take_up_save(edit self) {
+  if @saved == @known { return }
+  (before, kept) = (replay(@known).turns.values(), replay(@saved).turns.values())
+  unsaved = replay(@shown).turns.values().filter(turn => not before.has(turn))
+  @says_not_kept = not unsaved.all(turn => kept.has(turn))
+  (@shown, @known, @says_not_saved) = (@saved, @saved, false)
+}
+
+fn Expected.save(edit self, game: List<Decision>) {
   if not @is_full { @saved = game }
-  @says_not_saved = @shown != @saved
+  (@shown, @known, @says_not_saved) = (game, @saved, game != @saved)
+}
+
+fn Expected.finish(edit self, turn: Decision) {
+  knew = replay(@shown).knowledge_of(turn.cook)
+  @take_up_save()
+  if replay(@shown).knowledge_of(turn.cook) == knew { @save(after_turn(@shown, turn)) }
 }
 
 fn Expected.check(self, tab: BrowserTab) {
@@ -136,33 +151,61 @@ fn Expected.check(self, tab: BrowserTab) {
   expect cooks_with_loaves(tab)
     == Cook.all.filter(cook => replay(@shown).turns.has(cook)).map(cook => copy cook.called)
   expect times_said(tab, not_saved) == if @says_not_saved { 1 } else { 0 }
+  expect times_said(tab, not_kept) == if @says_not_kept { 1 } else { 0 }
 }
 
-test "whatever the player does, and whenever there's room, it's saved or the page says it isn't" {
+// Another tab may start over, take just the turns that this one has, or take a turn of its own.
+fn random_save(edit rng: random.Rng, expected: Expected) -> List<Decision> {
+  match rng.below(8) {
+    0 => []
+    1 | 2 => expected.shown
+    3 => after_turn(expected.shown, random_turn(edit rng, expected.shown))
+    else => after_turn(expected.saved, random_turn(edit rng, expected.saved))
+  }
+}
+
+test "whatever any tab does, and whenever there's room, a turn is saved or the page says it isn't" {
   set_time_limit(120s)
-  var rng = random.new(each(0..8))
-  var expected = Expected { shown: first_game()[..2], saved: first_game()[..2] }
-  tab = open_with(expected.saved)
-  for _ in 0..20 {
+  var rng = random.new(each(0..10))
+  start = first_game()[..2].list()
+  var expected = Expected { shown: start, saved: start, known: start }
+  tab = open_with(start)
+  for _ in 0..30 {
     expected.is_full = rng.below(3) > 0
     tab.set_storage_full(expected.is_full)
-    if rng.below(10) == 0 {
-      click_each(tab, ["Start over", "Forget them", "Bury the pot"])
+    match rng.below(15) {
+      0 => {
+        click_each(tab, ["Start over", "Forget them"])
+        expected.save([])
+      }
+      1..=5 => {
+        (theirs, is_heard) = (random_save(edit rng, expected), rng.below(2) == 0)
+        if theirs == expected.saved { continue }
+        save_elsewhere(tab, theirs, is_heard)
+        expected.saved = theirs
+        if is_heard { expected.take_up_save() }
+      }
+      else => {
+        turn = random_turn(edit rng, expected.shown)
+        tab.click("{turn.cook.called}, {turn.cook.year}")
+        finish_turn(tab, turn)
+        expected.finish(turn)
+      }
+    }
+
+    // The opening has no tree to check.
+    if tab.is_visible("Bury the pot") {
+      tab.click("Bury the pot")
       wait(4s)
       tab.click("Hand the card to Sigga")
-      expected.move_on([])
-    } else {
-      turn = random_turn(edit rng, expected.shown)
-      tab.click("{turn.cook.called}, {turn.cook.year}")
-      finish_turn(tab, turn)
-      expected.move_on(after_turn(expected.shown, turn))
     }
 
     expected.check(tab)
+    while tab.count(css(".toast")) > 0 { tab.click(css(".toast:first-of-type button")) }
+    expected.says_not_kept = false
     if expected.says_not_saved and rng.below(2) == 0 {
       tab.click("Dismiss")
       expected.says_not_saved = false
-      expected.check(tab)
     }
   }
 }
