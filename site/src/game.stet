@@ -4,7 +4,7 @@ import storage
 import widgets/dialog
 import widgets/toasts
 import ./cooks { Cook }
-import ./family { Decision, Outcome, record, replay }
+import ./family { Decision, Outcome, loses_unsaved_turn, record, replay }
 import ./turn { Turn }
 import ./words { listed }
 
@@ -13,12 +13,19 @@ pub type Screen = opening | first_loaf | kitchen(Cook) | reunion
 
 data Saved is Json { decisions: List<Decision> = [] }
 
-// The slot's own notice doesn't come back once it's dismissed, so the page draws one instead.
-live saved = storage.slot("family", Saved {}, shows_notice: false)
+// A game that couldn't be saved, and the save that was there instead.
+data Unsaved { decisions: List<Decision>, over: Saved? }
+
+// A slot whose save has failed stops following other tabs, so `saved` only reads and `writer` only
+// writes. The slot's own notice doesn't come back once it's dismissed, so the page draws one.
+live saved = storage.slot("family", Saved {}, on.outside_change: take_up_newest_save())
+live writer = storage.slot("family", Saved {}, shows_notice: false)
+var unsaved: Unsaved? = none
 pub var says_not_saved = false
 var visited: Screen? = none
 
-pub live family = replay(@saved.value.decisions)
+live decisions = @unsaved?.decisions else @saved.value.decisions
+pub live family = replay(@decisions)
 
 // Where the story has got to.
 pub live latest: Screen = match @family.next_cook() {
@@ -43,7 +50,7 @@ task report_unreadable_save {
   warn("Your saved story couldn't be read, so it begins again.")
 }
 
-fn warn(text: Str) { toasts.show(text, kind: :warning, duration: 15s) }
+fn warn(text: Str, duration: Duration = 15s) { toasts.show(text, kind: :warning, duration) }
 
 pub fn is_open(wanted: Screen) -> Bool {
   match wanted {
@@ -78,9 +85,40 @@ pub action finish(take turn: Turn) {
 
 // This goes by the newest save, which this tab may not have heard of yet.
 fn keep(turn: Turn, agreed: [Cook]) -> Outcome {
-  outcome = @saved.change(it => record(edit it.decisions, turn, agreed))
-  if outcome == :kept { @says_not_saved = @saved.has_failed }
+  take_up_newest_save()
+  var game = copy @decisions
+  outcome = record(edit game, turn, agreed)
+  if outcome == :kept { save(game) }
   outcome
+}
+
+fn save(game: List<Decision>) {
+  @unsaved = none
+  @writer.set(Saved { decisions: game })
+  @saved.read_again()
+  @says_not_saved = @writer.has_failed
+  if @writer.has_failed { @unsaved = Unsaved { decisions: game, over: @saved.found } }
+}
+
+// If another tab has saved, that stands in place of whatever couldn't be saved here.
+fn take_up_newest_save() {
+  @saved.read_again()
+  Unsaved { decisions: mine, over } = copy @unsaved else return
+  if @saved.found == over { return }
+
+  // Clearing the site's data to make room isn't a save.
+  if @saved.found is none {
+    @unsaved = Unsaved { decisions: mine, over: none }
+    return
+  }
+
+  @unsaved = none
+  @says_not_saved = false
+  if loses_unsaved_turn(replay(mine), replay(over?.decisions else []), @family) {
+    // The player is likely to be in the other tab, so this stays until it's dismissed.
+    notice = "Another tab saved first, so the turns that couldn't be saved here weren't kept."
+    warn(notice, duration: 0s)
+  }
 }
 
 spec fn names_all(question: Str, cooks: [Cook]) -> Bool {
@@ -110,9 +148,6 @@ pub action start_over() {
   }
 }
 
-fn forget_all() {
-  @saved.set(Saved {})
-  @says_not_saved = @saved.has_failed
-}
+fn forget_all() { save([]) }
 
 pub fn dismiss_not_saved() { @says_not_saved = false }

@@ -4,7 +4,7 @@ import random
 import test_tabs { BrowserTab, css, open_tab, wait }
 import ./cooks { Cook }
 import ./family { Decision, replay }
-import ./helpers { random_decision }
+import ./helpers { random_decision, sample_game }
 import ./playing { click_each, finish_turn, heading, open_with, save_elsewhere }
 import ./reunion/games { first_game }
 
@@ -23,6 +23,12 @@ data Save is Json { decisions: List<Decision> = [] }
 
 fn saved_in(tab: BrowserTab) -> List<Decision> {
   json.decode<Save>(tab.stored(:local, "family") else panic("nothing is saved")).decisions
+}
+
+fn leave_opening(tab: BrowserTab) {
+  tab.click("Bury the pot")
+  wait(4s)
+  tab.click("Hand the card to Sigga")
 }
 
 // A tab in the first game, where Helga's turn couldn't be saved and the notice was dismissed.
@@ -99,6 +105,39 @@ test "another tab's turn on the other branch stands, and the unsaved one can be 
   tab.reload()
   expect heading(tab) == "Carol, Duluth, 1972"
   expect saved_in(tab) == [first_game()[0], first_game()[2], first_game()[1]]
+}
+
+test "a tab that slept through another's save takes it up with its next turn" {
+  tab = open_with_helga_unsaved()
+  tab.set_storage_full(false)
+  save_elsewhere(tab, sample_game()[..2], is_heard: false)
+  finish_turn(tab, first_game()[2])
+  expect saved_in(tab) == sample_game()[..2] + [first_game()[2]]
+
+  // The player may be a long time in the other tab.
+  wait(10m)
+  expect times_said(tab, not_kept) == 1
+}
+
+test "an unsaved game outlasts a save that's cleared to make room, or that can't be read" {
+  tab = open_with_helga_unsaved()
+  text: Text? = each(none, `{"decisions":[{"cook":"nobody"}]}`)
+  tab.store(:local, "family", text, is_heard: each(true, false))
+  tab.set_storage_full(false)
+  finish_turn(tab, first_game()[2])
+  expect saved_in(tab) == first_game()[..3] and times_said(tab, not_kept) == 0
+  expect tab.stored(:local, "family.unread") == text
+}
+
+test "in a browser that has never saved, another tab's first save stands, even if it's empty" {
+  tab = open_tab("/")
+  tab.set_storage_full(true)
+  leave_opening(tab)
+  finish_turn(tab, first_game()[0])
+  expect times_said(tab, not_saved) == 1
+  save_elsewhere(tab, [])
+  expect times_said(tab, not_saved) == 0 and times_said(tab, not_kept) == 1
+  expect heading(tab) == "The Way Grandmother Made It"
 }
 
 // A turn for any cook whose parent has baked, whether or not they've had one already.
@@ -194,12 +233,7 @@ test "whatever any tab does, and whenever there's room, a turn is saved or the p
     }
 
     // The opening has no tree to check.
-    if tab.is_visible("Bury the pot") {
-      tab.click("Bury the pot")
-      wait(4s)
-      tab.click("Hand the card to Sigga")
-    }
-
+    if tab.is_visible("Bury the pot") { leave_opening(tab) }
     expected.check(tab)
     while tab.count(css(".toast")) > 0 { tab.click(css(".toast:first-of-type button")) }
     expected.says_not_kept = false
