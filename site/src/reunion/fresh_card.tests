@@ -2,7 +2,10 @@ import test_tabs { BrowserTab, css, open_tab }
 import ../cooks { cousins }
 import ../playing { click_each, open_with, save_elsewhere }
 import ../recipe { first_recipe }
-import ./games { first_game, hot_ground_game, late_oven_game, moss_game, two_notes_game }
+import ./games {
+  first_game, hot_ground_game, late_oven_game, moss_game, three_ovens_game, two_notes_game,
+  two_ovens_game,
+}
 
 with test_tabs
 
@@ -159,6 +162,39 @@ test "a line that two cooks wrote names the earlier first, and its rows keep the
     "That was because the ground in Seattle is cold.",
   ]
   expect rows(tab) == ["Kristin 1998 Wren 2022", "{to_joanne} Theo 2024"]
+}
+
+test "a line that two cooks wrote is credited to the earlier, though the talk names both" {
+  tab = open_with(two_ovens_game())
+  tab.click("Three hours")
+  expect panel(tab) == [
+    "Bake in the lowest oven, 110°C",
+    "Helga first wrote this in Winnipeg, in 1946.",
+    "That was because the ground in Winnipeg is cold.",
+  ]
+  expect rows(tab) == ["Helga 1946 {to_mateo}", "Helga 1946 {to_wren}"]
+  expect tab.texts(css("#pooling-heat :is(.outcome, .aside)")) == [
+    "Mateo, Wren and Theo speak for a low oven, and that settles it.",
+    "Helga used a low oven in 1946, because the ground in Winnipeg is cold. "
+      + "Einar used a low oven in 1949, because the ground in Hull is cold.",
+  ]
+
+  tab.click("Theo's card")
+  expect tab.texts(css("#final-cards .provenance :is(.eyebrow, h3)"))
+    == ["Bake in the lowest oven, 110°C", "Einar wrote this in Hull, in 1949."]
+}
+
+test "a cousin who had the line from a later cook has a voice, but no row" {
+  tab = open_with(three_ovens_game())
+  tab.click("Twelve hours")
+  expect panel(tab) == [
+    "Bake in the lowest oven, 110°C",
+    "Einar first wrote this in Hull, in 1949.",
+    "That was because the ground in Hull is cold.",
+  ]
+  expect rows(tab) == ["{to_joanne} Theo 2024", "{to_joanne} Hana 2025"]
+  expect tab.has_text(css("#pooling-heat .reply"), "Wren, Theo and Hana")
+  expect tab.is_visible("They settle on a low oven, by three voices to one.")
 }
 
 test "until a line is pressed, the panel moves with the oldest workaround" {

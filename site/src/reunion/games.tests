@@ -113,6 +113,13 @@ pub fn late_oven_game() -> List<Decision> {
   )
 }
 
+// Hana's note leaves Einar's low oven on her card too.
+pub fn three_ovens_game() -> List<Decision> {
+  var game = late_oven_game()
+  game[11].writing = :reason(:heat)
+  game
+}
+
 // Notes vouch for Mateo's hot ground and Theo's pan of steam, but none does for Wren's low oven.
 pub fn two_notes_game() -> List<Decision> {
   game_with(
