@@ -76,6 +76,17 @@ pub fn descents(family: Family, guests: [Turn], way: Way) -> List<Descent> {
     .map(voice => Descent { cousin: voice.cook, hands: family.trace(voice.cook, voice.step) })
 }
 
+// A line traces to one person in one year. It has a row, and all of its rows begin with the cook
+// that it's credited to.
+pub proof fn a_line_has_one_author(family: Family, guests: [Turn], breaks: TieBreaks, part: Part) {
+  require is_reunion(family, guests)
+
+  claim if clean_copy(guests, breaks)?.lines.get(part) is some(line) {
+    rows = descents(family, guests, line.way)
+    not rows.is_empty() and every row in rows { row.hands.first()?.cook == line.by }
+  }
+}
+
 // Nobody is said to have written a line that they didn't. Each row begins with a cook who wrote it,
 // and runs from parent to child down to its cousin. Everyone in it left that line on their card.
 pub proof fn every_row_is_true(

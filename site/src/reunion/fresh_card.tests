@@ -1,11 +1,14 @@
 import test_tabs { BrowserTab, css, open_tab }
 import ../cooks { cousins }
+import ../family { Decision }
+import ../helpers { guests_of, random_game }
 import ../playing { click_each, open_with, save_elsewhere }
 import ../recipe { first_recipe }
 import ./games {
   first_game, hot_ground_game, late_oven_game, moss_game, three_ovens_game, two_notes_game,
   two_ovens_game,
 }
+import ./vote { leaders }
 
 with test_tabs
 
@@ -195,6 +198,32 @@ test "a cousin who had the line from a later cook has a voice, but no row" {
   expect rows(tab) == ["{to_joanne} Theo 2024", "{to_joanne} Hana 2025"]
   expect tab.has_text(css("#pooling-heat .reply"), "Wren, Theo and Hana")
   expect tab.is_visible("They settle on a low oven, by three voices to one.")
+}
+
+fn has_rival_authors(game: [Decision]) -> Bool {
+  Part.all.any(part => leaders(guests_of(game), part)[0].sources().size > 1)
+}
+
+test "in drawn games where two cooks wrote the same words, every line traces to just one" {
+  set_time_limit(120s)
+  var seed: u64 = each(0, 1000, 2000, 3000)
+  while not has_rival_authors(random_game(seed)) { seed += 1 }
+  (tab, guests) = (open_with(random_game(seed)), guests_of(random_game(seed)))
+  for part in Part.all {
+    first_tied = css("#pooling-{part.name} .option:first-child input")
+    if tab.count(first_tied) == 1 { tab.click(first_tied) }
+  }
+
+  for part in Part.all {
+    side = leaders(guests, part)[0]
+    author = side.voices.map(voice => voice.step.by).sorted_by(cook => cook.year)[0]
+    heirs = side.voices.filter(voice => voice.step.by == author).map(voice => voice.cook)
+    press(tab, side.way.line)
+    expect panel(tab)[1] == "{author.called} first wrote this in {author.place}, in {author.year}."
+    expect panel(tab).size == if author == :gudrun { 2 } else { 3 }
+    expect tab.texts(css("#fresh-card .chain li:is(:first-child, :last-child)"))
+      == heirs.flat_map(heir => ["{author.called} {author.year}", "{heir.called} {heir.year}"])
+  }
 }
 
 test "until a line is pressed, the panel moves with the oldest workaround" {
