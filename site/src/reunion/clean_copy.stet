@@ -2,7 +2,7 @@
 import ../card { Card, Step }
 import ../cooks { Cook }
 import ../family { Family, every_line_traces, every_step_has_its_cause, the_trace_is_true }
-import ../recipe { Part, Recipe, Way, first_recipe, parts_from }
+import ../recipe { Part, Recipe, Way, parts_from }
 import ../turn { Turn }
 import ./voices { speaks_for, voice_of }
 import ./vote {
@@ -64,16 +64,24 @@ fn earliest_source(guests: [Turn], way: Way) -> Step {
   sources[0]
 }
 
-// The hands that a way passed through, on its way to one of the cousins who spoke for it.
+// The hands that a line passed through, on its way to one of the cousins who spoke for it.
 pub data Descent { cousin: Cook, hands: List<Turn> }
 
-pub fn descents(family: Family, guests: [Turn], way: Way) -> List<Descent> {
-  // There's a row for each cousin who spoke for the way, in their order.
+// A cousin who had the same words from another cook has no row.
+pub fn descents(family: Family, guests: [Turn], line: Step) -> List<Descent> {
+  // There's a row for each cousin who spoke for the line and had it from its cook, in their order.
   claim result.map(row => row.cousin)
-    == guests.filter(guest => speaks_for(guest, way)).map(guest => guest.cook)
+    == guests.filter(guest => voice_of(guest, line.way.part)?.step == line).map(guest => guest.cook)
+  claim every row in result {
+    row.hands == family.trace(row.cousin, line)
+      and guests.any(
+        guest => guest.cook == row.cousin and voice_of(guest, line.way.part)?.step == line
+      )
+  }
 
-  side_for(guests, way).voices
-    .map(voice => Descent { cousin: voice.cook, hands: family.trace(voice.cook, voice.step) })
+  guests
+    .filter(guest => voice_of(guest, line.way.part)?.step == line)
+    .map(guest => Descent { cousin: guest.cook, hands: family.trace(guest.cook, line) })
 }
 
 // A line traces to one person in one year. It has a row, and all of its rows begin with the cook
@@ -82,48 +90,48 @@ pub proof fn a_line_has_one_author(family: Family, guests: [Turn], breaks: TieBr
   require is_reunion(family, guests)
 
   claim if clean_copy(guests, breaks)?.lines.get(part) is some(line) {
-    rows = descents(family, guests, line.way)
+    rows = descents(family, guests, line)
     not rows.is_empty() and every row in rows { row.hands.first()?.cook == line.by }
+  }
+
+  line = clean_copy(guests, breaks)?.lines.get(part) else return
+  prove guests.any(guest => voice_of(guest, line.way.part)?.step == line)
+  prove every row in descents(family, guests, line) { row.hands.first()?.cook == line.by } by {
+    every_row_is_true(family, guests, breaks, part, line, row)
   }
 }
 
-// Nobody is said to have written a line that they didn't. Each row begins with a cook who wrote it,
-// and runs from parent to child down to its cousin. Everyone in it left that line on their card.
+// Nobody is said to have written a line that they didn't. Each row begins with the cook who wrote
+// it, and runs from parent to child down to its cousin. Everyone in it left that line on their
+// card.
 pub proof fn every_row_is_true(
   family: Family,
   guests: [Turn],
   breaks: TieBreaks,
   part: Part,
-  at: Int,
+  line: Step,
+  row: Descent,
 ) {
-  require is_reunion(family, guests) and fifth_recipe(guests, breaks) is not none
+  require is_reunion(family, guests) and clean_copy(guests, breaks)?.lines.get(part) == line
+  require descents(family, guests, line).has(row)
 
-  spec way = fifth_recipe(guests, breaks)?.get(part) else first_recipe.get(part)
-  spec voices = side_for(guests, way).voices
-
-  require 0 <= at < voices.size
-
-  spec (step, row) = (voices[at].step, descents(family, guests, way)[at])
-
-  claim step.way == way
-    and row.hands.first()?.cook == step.by
-    and row.hands.last()?.cook == row.cousin
+  claim row.hands.first()?.cook == line.by and row.hands.last()?.cook == row.cousin
   claim every i in 1..row.hands.size { row.hands[i].cook.parent == row.hands[i - 1].cook }
-  claim every turn in row.hands { turn.card.lines.get(part) == step }
-  claim if way.is_workaround() {
-    family.turns.get(step.by)?.writing == :change(part)
+  claim every turn in row.hands { turn.card.lines.get(part) == line }
+  claim if line.way.is_workaround() {
+    family.turns.get(line.by)?.writing == :change(part)
   } else {
-    step.by == :gudrun
+    line.by == :gudrun
   }
 
-  spec cousin = voices[at].cook
+  spec cousin = row.cousin
   spec guest = family.turns[cousin]
-  prove way.part == part
-  prove guests.has(guest) and family.turns.has(cousin) and voice_of(guest, part) == voices[at]
+  prove line.way.part == part and fifth_recipe(guests, breaks)?.get(part) == line.way
+  prove guests.has(guest) and family.turns.has(cousin) and voice_of(guest, part)?.step == line
   a_habit_never_wins(family, guests, breaks, guest, part)
-  prove step == guest.card.lines.get(part)
-  prove row.cousin == cousin and row.hands == family.trace(cousin, step)
+  prove line == guest.card.lines.get(part)
+  prove row.hands == family.trace(cousin, line)
   every_line_traces(family, cousin, part)
   the_trace_is_true(family, cousin, part)
-  if step.by != :gudrun { every_step_has_its_cause(family, step.by, part) }
+  if line.by != :gudrun { every_step_has_its_cause(family, line.by, part) }
 }

@@ -10,8 +10,8 @@ fn copy_of(game: [Decision], chosen: [Way]) -> Card? {
   clean_copy(guests_of(game), choosing(chosen))
 }
 
-fn rows(game: [Decision], way: Way) -> List<List<Cook>> {
-  descents(replay(game), guests_of(game), way).map(row => row.hands.map(turn => turn.cook))
+fn rows(game: [Decision], line: Step) -> List<List<Cook>> {
+  descents(replay(game), guests_of(game), line).map(row => row.hands.map(turn => turn.cook))
 }
 
 test "there's no card until there's a loaf, and then it has the winning ways and no notes" {
@@ -25,13 +25,11 @@ test "there's no card until there's a loaf, and then it has the winning ways and
   expect copy_of(hot_ground_game(), [:overnight]) == first_card()
 }
 
-test "a way comes down to each cousin who spoke for it, from the cook that they have it from" {
-  expect rows(two_ovens_game(), :low_oven) == [
-    [:helga, :carol, :david, :mateo],
-    [:helga, :carol, :kristin, :wren],
-    [:einar, :peter, :joanne, :theo],
-  ]
-  expect rows(late_oven_game(), :low_oven) == [[:kristin, :wren], [:einar, :peter, :joanne, :theo]]
+test "a line comes down to each cousin who spoke for it and had it from its cook" {
+  expect rows(two_ovens_game(), Step { way: :low_oven, by: :helga })
+    == [[:helga, :carol, :david, :mateo], [:helga, :carol, :kristin, :wren]]
+  expect rows(late_oven_game(), Step { way: :low_oven, by: :einar })
+    == [[:einar, :peter, :joanne, :theo]]
 }
 
 test "a workaround is as old as its earliest source, whichever cousin speaks first" {
@@ -48,7 +46,7 @@ fn handed_down(game: [Decision], cook: Cook, part: Part) -> List<Cook> {
   if is_author { [cook] } else { handed_down(game, parent, part) + [cook] }
 }
 
-test "in any game, the card is the loaf, and each row starts with a cook who wrote the line" (
+test "in any game, the card is the loaf, and each row starts with the line's earliest cook" (
   seed: u64,
   pick: u8,
 ) {
@@ -64,8 +62,9 @@ test "in any game, the card is the loaf, and each row starts with a cook who wro
   for way in chosen {
     holders = guests.filter(guest => guest.card.lines.get(way.part).way == way)
     speakers = holders.filter(guest => voice_of(guest, way.part)?.step.way == way)
-    expected = speakers.map(guest => handed_down(game, guest.cook, way.part))
-    expect rows(game, way) == expected
-    expect card.lines.get(way.part).by == expected.map(row => row[0]).min_by(cook => cook.year)
+    chains = speakers.map(guest => handed_down(game, guest.cook, way.part))
+    line = card.lines.get(way.part)
+    expect line.by == chains.map(row => row[0]).min_by(cook => cook.year)
+    expect rows(game, line) == chains.filter(row => row[0] == line.by)
   }
 }

@@ -154,17 +154,15 @@ test "a workaround with one voice has one row" {
   expect rows(tab) == ["{to_joanne} Theo 2024"]
 }
 
-test "a line that two cooks wrote names the earlier first, and its rows keep the cousins' order" {
+test "the earlier cook is credited, though the first cousin to speak had the line from the later" {
   tab = open_with(late_oven_game())
   tab.click("Three hours")
   expect panel(tab) == [
     "Bake in the lowest oven, 110°C",
     "Einar first wrote this in Hull, in 1949.",
     "That was because the ground in Hull is cold.",
-    "Kristin first wrote this in Seattle, in 1998.",
-    "That was because the ground in Seattle is cold.",
   ]
-  expect rows(tab) == ["Kristin 1998 Wren 2022", "{to_joanne} Theo 2024"]
+  expect rows(tab) == ["{to_joanne} Theo 2024"]
 }
 
 test "a line that two cooks wrote is credited to the earlier, though the talk names both" {
