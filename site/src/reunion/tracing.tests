@@ -1,3 +1,4 @@
+import random
 import test_tabs { BrowserTab, css, wait }
 import ../playing { open_with }
 import ./games { first_game }
@@ -84,5 +85,38 @@ test "arriving, switching cards and breaking a tie don't move the page to a trac
     tab.click(target)
     wait(1s)
     expect tab.bounding_box(target).y == before
+  }
+}
+
+test "wherever the page is, a press shows the sentence, and only moves the page if it has to" {
+  set_time_limit(120s)
+  (width, height) = each((320, 568), (390, 740), (740, 320), (900, 320), (1280, 800))
+  (card, screen) = (each("#final-cards", "#fresh-card"), F64(height))
+  var rng = random.new(width)
+  tab = open_with(first_game())
+  tab.resize(width, height)
+
+  // Once there's a verdict, the page scrolls smoothly.
+  tab.click("Three hours")
+  if rng.below(2) == 0 { tab.click("All of them") }
+
+  // With the keyboard, a line can be pressed even when it's off the screen.
+  for _ in 0..12 {
+    line = line_of(card, 1 + rng.below(8))
+    tab.focus(line)
+    put(tab, line, F64(rng.below(height + 200) - 100))
+    before = scrolled(tab)
+    tab.press("enter")
+    wait(1s)
+
+    (pressed, said) = (tab.bounding_box(line), tab.bounding_box(sentence_of(card)))
+    moved = scrolled(tab) - before
+    expect is_on_screen(tab, sentence_of(card), screen) and tab.is_focused(line)
+    if 0.0 <= said.y + moved and said.y + moved + said.height <= screen {
+      expect moved == 0.0
+    } else {
+      both = max(pressed.y + pressed.height, said.y + said.height) - min(pressed.y, said.y)
+      expect both.ceil() >= screen or is_on_screen(tab, line, screen)
+    }
   }
 }
