@@ -26,7 +26,7 @@ pub view Cards(family: Family) {
     }
   </tabs.Tabs>
   <tabs.Panel id="cards">
-    <Tracing card={turn.card} pressed={edit @pressed}>
+    <Tracing id="cousin-tracing" card={turn.card} pressed={edit @pressed}>
       view history(part) { <Provenance family={family} turn={turn} part={part}/> }
     </Tracing>
   </tabs.Panel>

@@ -8,7 +8,7 @@ import ./clean_copy { descents }
 import ./tracing { Chain, Tracing }
 
 pub view FreshCard(family: Family, guests: [Turn], card: Card, edit pressed: Part?) {
-  <Tracing card={card} is_clean={true} pressed={edit @pressed}>
+  <Tracing id="fresh-tracing" card={card} is_clean={true} pressed={edit @pressed}>
     view history(part) {
       <Pedigree family={family} guests={guests} line={card.lines.get(part)}/>
     }

@@ -1,6 +1,7 @@
 .tracing {
   display: grid;
   grid-template-columns: minmax(17rem, 22rem) minmax(0, 1fr);
+  align-content: start;
   align-items: start;
   gap: 1.75rem;
 }
