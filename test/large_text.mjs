@@ -9,7 +9,8 @@ import { tmpdir } from "node:os"
 import { extname, join } from "node:path"
 import { setTimeout as sleep } from "node:timers/promises"
 
-const windows = [800, 1100, 1280].map(width => ({ font: 24, width }))
+const fonts = [16, 18, 20, 22, 24]
+const commonWidths = [800, 1100, 1280, 1920]
 
 // Each cook's presses, apart from the last, which finishes the turn.
 const firstGame = {
@@ -84,7 +85,17 @@ const press = label => until(label => {
   return !!control
 }, label)
 
-// This runs in the page.
+// A layout is at its tightest beside the width where another takes over. This runs in the page.
+function widthsBesideBreakpoints(font) {
+  const styles = [...document.styleSheets].flatMap(sheet => [...sheet.cssRules])
+  const limits = styles.map(rule => rule.cssText).join().matchAll(/@media[^{]*width\D*([\d.]+)(\w+)/g)
+  return [...limits].flatMap(([, size, unit]) => {
+    const width = Math.floor(size * (unit === "px" ? 1 : font))
+    return [width, width + 1].filter(width => width >= 800)
+  })
+}
+
+// So does this.
 function findFaults(font) {
   for (const animation of document.getAnimations()) animation.cancel()
   const page = document.documentElement, faults = []
@@ -105,16 +116,18 @@ function findFaults(font) {
 }
 
 async function check(screen) {
-  for (const { font, width } of windows) {
+  for (const font of fonts) {
     await send("Page.setFontSizes", { fontSizes: { standard: font } })
-    await send("Emulation.setDeviceMetricsOverride", {
-      width, height: 800, deviceScaleFactor: 1, mobile: false,
-    })
+    for (const width of new Set([...commonWidths, ...await inPage(widthsBesideBreakpoints, font)])) {
+      await send("Emulation.setDeviceMetricsOverride", {
+        width, height: 800, deviceScaleFactor: 1, mobile: false,
+      })
 
-    const faults = await inPage(findFaults, font)
-    if (faults.length === 0) continue
-    console.error(`${screen}, with a ${font}px font, ${width}px wide: ${faults.join(", ")}`)
-    process.exitCode = 1
+      const faults = await inPage(findFaults, font)
+      if (faults.length === 0) continue
+      console.error(`${screen}, with a ${font}px font, ${width}px wide: ${faults.join(", ")}`)
+      process.exitCode = 1
+    }
   }
 }
 
