@@ -70,7 +70,8 @@ h1, h2, h3 { font-family: var(--font-heading); font-weight: 600; letter-spacing:
   padding: 1.5rem 1.5rem 3rem;
 }
 
-@media (max-width: 1080px) {
+/* Columns are sized in rem, so breakpoints are in em, and both grow with the default font. */
+@media (max-width: 67.5em) {
   .chapter { grid-template-columns: minmax(0, 1fr); padding-inline: 1rem; }
 }
 

@@ -45,10 +45,10 @@
   filter: drop-shadow(0 0 1px #fff);
 }
 
-@media (max-width: 1080px) {
+@media (max-width: 67.5em) {
   .family { position: static; width: min(100%, 20rem); margin: 1rem auto 0; }
 }
 
-@media (max-height: 700px) {
+@media (max-height: 43.75em) {
   .family { position: static; }
 }

@@ -37,7 +37,7 @@ footer {
   text-align: center;
 }
 
-@media (max-width: 760px) {
+@media (max-width: 47.5em) {
   .kitchen { grid-template-columns: minmax(0, 1fr); }
   header { flex-direction: column; align-items: stretch; gap: 0.9rem; }
   h1 { font-size: 1.7rem; }

@@ -44,7 +44,7 @@ h1 {
   from { opacity: 0; }
 }
 
-@media (max-width: 760px) {
+@media (max-width: 47.5em) {
   .hero { grid-template-rows: auto minmax(20rem, 1fr); }
   .backdrop { position: relative; order: 1; mask-image: linear-gradient(transparent, #000 25%); }
   .words { padding-right: 1.25rem; }

@@ -14,6 +14,6 @@
 
 .reply p { border-radius: 16px 16px 3px; background: #e9f1f2; }
 
-@media (max-width: 760px) {
+@media (max-width: 47.5em) {
   .remark { margin: 0; }
 }

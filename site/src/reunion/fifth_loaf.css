@@ -21,7 +21,7 @@ h3 { font-size: 1.2rem; }
 q { font: italic 0.95rem var(--font-hand); color: #1d3f8f; }
 .unbaked { padding: 1.5rem 0; text-align: center; color: var(--faded); }
 
-@media (max-width: 760px) {
+@media (max-width: 47.5em) {
   li { grid-template-columns: minmax(0, 1fr); }
   .round { --portrait-size: 2rem; }
 }

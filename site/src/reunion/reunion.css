@@ -33,7 +33,7 @@ figcaption {
 
 figcaption strong { margin-top: 0.4rem; font-size: 1.25rem; color: var(--ink); }
 
-@media (max-width: 760px) {
+@media (max-width: 47.5em) {
   .spread { grid-template-columns: 1fr 1fr; }
   figure { padding-bottom: 1rem; }
   figcaption { --portrait-size: 3.75rem; }

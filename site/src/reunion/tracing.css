@@ -31,13 +31,13 @@
   border-top: 2px solid #bca888;
 }
 
-@media (max-width: 760px) {
+@media (max-width: 47.5em) {
   .tracing { grid-template-columns: minmax(0, 1fr); }
   .chain { --portrait-size: 2.6rem; }
 }
 
 /* Six generations have to fit across a phone. */
-@media (max-width: 420px) {
+@media (max-width: 26.25em) {
   .chain { --portrait-size: 2.1rem; }
   .chain li, .chain small { font-size: 0.75rem; }
   .chain li + li::before { top: 1rem; right: calc(50% + 1.2rem); width: calc(100% - 2.4rem); }
