@@ -26,19 +26,34 @@ view Page() {
     <LoafPaints/>
     <dialog.ConfirmDialog/>
     <toasts.ToastList/>
+    <SavingNotices/>
     if game.screen is :opening | :first_loaf {
       <main><Opening/></main>
     } else {
       <div class="chapter"><main><Chapter/></main><FamilyTree/></div>
     }
-    if game.says_not_saved { <NotSaved/> }
   </div>
 }
 
-view NotSaved() {
-  <div class="not-saved" role="alert">
-    <span>"Your changes couldn't be saved on this device."</span>
-    <button class="link" on.click={game.dismiss_not_saved()}>"Dismiss"</button>
+// These don't go by themselves, since the player may be away in another tab.
+view SavingNotices() {
+  <div class="saving-notices">
+    if game.says_not_saved {
+      <Notice on.dismiss={game.dismiss_not_saved()}>
+        "Your changes couldn't be saved on this device."
+      </Notice>
+    }
+    if game.says_not_kept {
+      <Notice on.dismiss={game.dismiss_not_kept()}>
+        "Another tab saved first, so the turns that couldn't be saved here weren't kept."
+      </Notice>
+    }
+  </div>
+}
+
+view Notice(children: view(), on.dismiss) {
+  <div class="notice" role="alert">
+    <span>children()</span><button class="link" on.click={on.dismiss()}>"Dismiss"</button>
   </div>
 }
 

@@ -22,6 +22,7 @@ live saved = storage.slot("family", Saved {}, on.outside_change: take_up_newest_
 live writer = storage.slot("family", Saved {}, shows_notice: false)
 var unsaved: Unsaved? = none
 pub var says_not_saved = false
+pub var says_not_kept = false
 var visited: Screen? = none
 
 live decisions = @unsaved?.decisions else @saved.value.decisions
@@ -50,7 +51,7 @@ task report_unreadable_save {
   warn("Your saved story couldn't be read, so it begins again.")
 }
 
-fn warn(text: Str, duration: Duration = 15s) { toasts.show(text, kind: :warning, duration) }
+fn warn(text: Str) { toasts.show(text, kind: :warning, duration: 15s) }
 
 pub fn is_open(wanted: Screen) -> Bool {
   match wanted {
@@ -115,9 +116,7 @@ fn take_up_newest_save() {
   @unsaved = none
   @says_not_saved = false
   if loses_unsaved_turn(replay(mine), replay(over?.decisions else []), @family) {
-    // The player is likely to be in the other tab, so this stays until it's dismissed.
-    notice = "Another tab saved first, so the turns that couldn't be saved here weren't kept."
-    warn(notice, duration: 0s)
+    @says_not_kept = true
   }
 }
 
@@ -151,3 +150,4 @@ pub action start_over() {
 fn forget_all() { save([]) }
 
 pub fn dismiss_not_saved() { @says_not_saved = false }
+pub fn dismiss_not_kept() { @says_not_kept = false }

@@ -17,6 +17,11 @@ fn times_said(tab: BrowserTab, notice: Str) -> Int {
   tab.screen().split_text(notice).list().size - 1
 }
 
+fn dismiss(tab: BrowserTab, notice: Str) {
+  place = if notice == not_saved { "first" } else { "last" }
+  tab.click(css(".notice:{place}-child button", text: "Dismiss"))
+}
+
 fn cooks_with_loaves(tab: BrowserTab) -> List<Text> { tab.texts(css(".relative:has(.tiny-slice)")) }
 
 data Save is Json { decisions: List<Decision> = [] }
@@ -37,7 +42,7 @@ fn open_with_helga_unsaved() -> BrowserTab {
   tab.set_storage_full(true)
   finish_turn(tab, first_game()[1])
   expect times_said(tab, not_saved) == 1
-  tab.click("Dismiss")
+  dismiss(tab, not_saved)
   expect times_said(tab, not_saved) == 0
   tab
 }
@@ -140,6 +145,20 @@ test "in a browser that has never saved, another tab's first save stands, even i
   expect heading(tab) == "The Way Grandmother Made It"
 }
 
+test "both notices stay on the screen, and neither covers the button that finishes a turn" {
+  set_time_limit(120s)
+  (width, height) = each((390, 740), (1280, 800))
+  tab = open_with_helga_unsaved()
+  tab.resize(width, height)
+  save_elsewhere(tab, sample_game()[..2])
+  finish_turn(tab, first_game()[2])
+  click_each(tab, ["Rye meal", "Three hours", "Time: the change"])
+  wait(2s)
+  (button, notices) = (tab.bounding_box("Hand it down"), tab.bounding_boxes(css(".notice")))
+  expect notices.size == 2 and not notices[0].overlaps(notices[1])
+  expect notices.all(notice => notice.y >= 0.0 and not notice.overlaps(button))
+}
+
 // A turn for any cook whose parent has baked, whether or not they've had one already.
 fn random_turn(edit rng: random.Rng, game: [Decision]) -> Decision {
   family = replay(game)
@@ -170,7 +189,7 @@ fn Expected.take_up_save(edit self) {
   if @saved == @known { return }
   (before, kept) = (replay(@known).turns.values(), replay(@saved).turns.values())
   unsaved = replay(@shown).turns.values().filter(turn => not before.has(turn))
-  @says_not_kept = not unsaved.all(turn => kept.has(turn))
+  if not unsaved.all(turn => kept.has(turn)) { @says_not_kept = true }
   (@shown, @known, @says_not_saved) = (@saved, @saved, false)
 }
 
@@ -235,10 +254,13 @@ test "whatever any tab does, and whenever there's room, a turn is saved or the p
     // The opening has no tree to check.
     if tab.is_visible("Bury the pot") { leave_opening(tab) }
     expected.check(tab)
-    while tab.count(css(".toast")) > 0 { tab.click(css(".toast:first-of-type button")) }
-    expected.says_not_kept = false
+    if expected.says_not_kept and rng.below(4) > 0 {
+      dismiss(tab, not_kept)
+      expected.says_not_kept = false
+    }
+
     if expected.says_not_saved and rng.below(2) == 0 {
-      tab.click("Dismiss")
+      dismiss(tab, not_saved)
       expected.says_not_saved = false
     }
   }
