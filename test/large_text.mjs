@@ -87,9 +87,9 @@ const press = label => until(label => {
 
 // A layout is at its tightest beside the width where another takes over. This runs in the page.
 function widthsBesideBreakpoints(font) {
-  const styles = [...document.styleSheets].flatMap(sheet => [...sheet.cssRules])
-  const limits = styles.map(rule => rule.cssText).join().matchAll(/@media[^{]*width\D*([\d.]+)(\w+)/g)
-  return [...limits].flatMap(([, size, unit]) => {
+  const rules = [...document.styleSheets].flatMap(sheet => [...sheet.cssRules])
+  const styles = rules.map(rule => rule.cssText).join()
+  return [...styles.matchAll(/@media[^{]*width\D*([\d.]+)(\w+)/g)].flatMap(([, size, unit]) => {
     const width = Math.floor(size * (unit === "px" ? 1 : font))
     return [width, width + 1].filter(width => width >= 800)
   })
@@ -107,7 +107,8 @@ function findFaults(font) {
   for (const option of document.querySelectorAll(".option")) {
     const box = option.getBoundingClientRect()
     const panel = option.closest(".panel").getBoundingClientRect()
-    if (box.left < panel.left || box.right > panel.right || option.scrollWidth > option.clientWidth) {
+    const isInside = panel.left <= box.left && box.right <= panel.right
+    if (!isInside || option.scrollWidth > option.clientWidth) {
       faults.push(`"${option.querySelector("strong").textContent}" spills out`)
     }
   }
@@ -118,7 +119,8 @@ function findFaults(font) {
 async function check(screen) {
   for (const font of fonts) {
     await send("Page.setFontSizes", { fontSizes: { standard: font } })
-    for (const width of new Set([...commonWidths, ...await inPage(widthsBesideBreakpoints, font)])) {
+    const tightWidths = await inPage(widthsBesideBreakpoints, font)
+    for (const width of new Set([...commonWidths, ...tightWidths])) {
       await send("Emulation.setDeviceMetricsOverride", {
         width, height: 800, deviceScaleFactor: 1, mobile: false,
       })
