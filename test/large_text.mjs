@@ -155,10 +155,10 @@ async function play() {
 }
 
 try {
-  await once(server.listen(process.env.PORT, "127.0.0.1"), "listening")
+  await once(server.listen(0, "127.0.0.1"), "listening")
   const { targetId } = await send("Target.createTarget", { url: "about:blank" })
   sessionId = (await send("Target.attachToTarget", { targetId, flatten: true })).sessionId
-  await send("Page.navigate", { url: `http://127.0.0.1:${process.env.PORT}/` })
+  await send("Page.navigate", { url: `http://127.0.0.1:${server.address().port}/` })
   await play()
 } finally {
   server.close()
