@@ -4,6 +4,7 @@ import ./family { Decision }
 import ./helpers { recipe_with, sample_game }
 import ./playing { click_each, heading, open_with }
 import ./recipe { Way }
+import ./reunion/games { first_game }
 import ./story
 import ./turn { Writing }
 
@@ -30,6 +31,25 @@ test "a cook chooses a way, sees the loaf, writes on the card and hands it down"
   expect heading(tab) == "Helga, Winnipeg, 1946"
   expect tab.texts(css(".recipe-card .line"))[0] == "Half rye, half ground Iceland moss"
   expect tab.texts(css(".option strong")) == ["A low oven", "A moderate oven", "A pan of steam"]
+}
+
+test "the loaf waits for the last choice, and the card is the inherited one until it's written on" {
+  tab = open_with(first_game()[..1])
+  (inherits, waiting) = ("The card Helga inherits", "Choose, and Helga's loaf will come out here.")
+  expect tab.is_visible(inherits) and tab.is_visible(waiting)
+
+  click_each(tab, ["Rye meal", "A low oven"])
+  expect tab.is_visible(inherits) and not tab.is_visible(waiting)
+  expect tab.texts(css(".tasting dt")) == ["Color", "Rise", "Crumb", "Taste"]
+  expect tab.texts(css(".tasting dd")) == [
+    "Chestnut brown",
+    "Well risen, up 60%",
+    "Firm, with a thin crust",
+    "Sweet and tangy, with rye and toffee",
+  ]
+
+  tab.click("Heat: the change")
+  expect tab.is_visible("The card Helga leaves") and not tab.is_visible(inherits)
 }
 
 test "a reason goes in the margin in place of the change, and the page says who will know what" {

@@ -145,6 +145,69 @@ test "in a browser that has never saved, another tab's first save stands, even i
   expect heading(tab) == "The Way Grandmother Made It"
 }
 
+// A tab that was in David's kitchen, and has started over with no room to save that.
+fn open_with_unsaved_start_over() -> BrowserTab {
+  tab = open_with(first_game()[..5])
+  tab.set_storage_full(true)
+  click_each(tab, ["Start over", "Forget them"])
+  expect tab.is_visible("Bury the pot") and tab.is_visible(not_saved) and not has_no_notice(tab)
+  tab
+}
+
+// This goes by the button, so that it finds a toast too.
+fn has_no_notice(tab: BrowserTab) -> Bool { not tab.is_visible("Dismiss") }
+
+test "a reload undoes a start over that couldn't be saved" {
+  tab = open_with_unsaved_start_over()
+  tab.reload()
+  expect heading(tab) == "David, Tucson, 1995" and has_no_notice(tab)
+}
+
+test "another tab's save undoes a start over that couldn't be saved, with no notice" {
+  tab = open_with_unsaved_start_over()
+  tab.set_storage_full(false)
+  finish_turn(open_tab("/"), first_game()[5])
+  expect heading(tab) == "The Way Grandmother Made It" and has_no_notice(tab)
+  tab.click("Back to the family")
+  expect heading(tab) == "Kristin, Seattle, 1998"
+}
+
+test "a cook's own turn from another tab is replaced without a question" {
+  tab = open_with(first_game()[..8])
+  other = open_tab("/")
+  click_each(tab, ["Egg whites", "Leaven: the reason"])
+  click_each(other, ["Sourdough", "Leaven: the change", "Pack it for the reunion"])
+  tab.click("Pack it for the reunion")
+  expect not tab.is_visible("Change it") and has_no_notice(tab) and has_no_notice(other)
+
+  other.reload()
+  expect heading(other) == "Wren, Portland, 2022"
+  other.click("Mateo, 2020")
+  expect other.is_checked("Egg whites") and other.is_checked("Leaven: the reason")
+}
+
+test "clearing the site's data takes a saved game back to the opening, with no notice" {
+  tab = open_with(first_game()[..5])
+  tab.store(:local, "family", none)
+  expect tab.is_visible("Bury the pot") and has_no_notice(tab)
+}
+
+test "Escape puts the question away, and leaves both the half-made turn and the save alone" {
+  tab = open_with(first_game())
+  click_each(tab, ["Peter, 1976", "Cocoa", "Hand it down"])
+  expect tab.is_visible("Change what Peter did?")
+  tab.press("escape")
+  expect not tab.is_visible("Change what Peter did?")
+  expect tab.is_checked("Cocoa") and cooks_with_loaves(tab).size == 13
+
+  tab.reload()
+  expect heading(tab) == "The reunion"
+  tab.click("Peter, 1976")
+  expect tab.is_checked("Raisins")
+  click_each(tab, ["Guðrún, 1894", "Back to the family"])
+  expect heading(tab) == "The reunion"
+}
+
 test "both notices stay on the screen, and neither covers the button that finishes a turn" {
   set_time_limit(120s)
   (width, height) = each((390, 740), (1280, 800))

@@ -3,6 +3,7 @@ import ../family { Decision, replay }
 import ../helpers { random_game, sample_game }
 import ../playing { click_each, open_with }
 import ../recipe { first_recipe }
+import ./games { first_game }
 
 with test_tabs
 
@@ -38,6 +39,20 @@ test "a line that its owner doesn't follow says what they do instead" {
   tab.click("Mateo's card")
   expect tab.texts(css(".provenance .eyebrow")) == ["Salt, and nothing else"]
   expect tab.count(css(".unwritten")) == 0
+}
+
+test "the same part can trace to a late cook on one card, and to Guðrún on another" {
+  tab = open_with(first_game())
+  tab.click("Into a coffee can, foil on top")
+  expect tab.texts(css(".provenance h3")) == ["David wrote this in Tucson, in 1995."]
+  expect tab.texts(css(".chain li")) == ["David 1995", "Mateo 2020"]
+  expect tab.texts(css(".provenance .prose")).last()
+    == "The pot turned up in the garage in 1996. The line has outlived its reason by 30 years."
+
+  tab.click("Hana's card")
+  expect tab.count(css(".chain li")) == 6
+  expect tab.texts(css(".provenance .prose"))
+    == ["It's one of the first eight lines, and on this card nobody has covered it."]
 }
 
 test "a reason that hasn't ended isn't said to have" {

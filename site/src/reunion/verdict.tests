@@ -1,9 +1,10 @@
 import test_tabs { BrowserTab, css, open_tab }
+import ../family { Decision }
 import ../helpers { guests_of, random_game, recipe_with, sample_game }
 import ../playing { click_each, open_with, save_elsewhere }
 import ../recipe { Way, parts_from }
 import ../tasting { taste }
-import ./games { first_game, hot_ground_game, steam_game }
+import ./games { first_game, hot_ground_game, moss_game, steam_game, three_ovens_game }
 import ./vote { fifth_recipe }
 
 test "the first loaf is shown after a verdict, with how near each cousin came" with test_tabs {
@@ -81,6 +82,30 @@ test "a majority takes three cousins who follow the same workaround" {
     expect Feat.majority.is_done(guests, none)
       == workarounds.any(way => guests.count(guest => follows(guest, way)) >= 3)
   }
+}
+
+fn is_marked_done(game: List<Decision>, goal: Str) -> Bool {
+  tab = open_with(game)
+  tab.click("All of them")
+  tab.texts(css(".feats .done")).has("{goal} Done")
+}
+
+const five_lines = "Cover five of the eight lines on one card"
+const three_cousins = "Have three cousins inherit the same workaround"
+
+test "Sigga's moss covers a fifth line of Mateo's, and comes down to three cousins who bake it"
+    with test_tabs {
+  goal = each(five_lines, three_cousins)
+  expect not is_marked_done(first_game(), goal) and is_marked_done(moss_game(), goal)
+}
+
+test "a cousin who inherits a workaround but can't bake it isn't one of the three" with test_tabs {
+  guests = guests_of(three_ovens_game())
+  expect guests
+      .filter(guest => guest.knew.card.lines.heat.way == :low_oven)
+      .map(guest => guest.cook)
+    == [:wren, :theo, :hana]
+  expect not is_marked_done(three_ovens_game(), three_cousins)
 }
 
 fn verdicts(tab: BrowserTab) -> List<Text> { tab.texts(css(".verdicts .option")) }
