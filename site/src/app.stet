@@ -7,6 +7,7 @@ import ./kitchen { Kitchen }
 import ./opening { Opening }
 import ./pictures/loaf_picture { LoafPaints }
 import ./reunion/reunion { Reunion }
+import ./screens
 
 // No handler takes back a turn without the player's leave.
 claim before game.forget_all() { dialog.confirm returned true }
@@ -27,7 +28,7 @@ view Page() {
     <dialog.ConfirmDialog/>
     <toasts.ToastList/>
     <SavingNotices/>
-    if game.screen is :opening | :first_loaf {
+    if screens.screen is :opening | :first_loaf {
       <main><Opening/></main>
     } else {
       <div class="chapter"><main><Chapter/></main><FamilyTree/></div>
@@ -58,7 +59,7 @@ view Notice(children: view(), on.dismiss) {
 }
 
 view Chapter() {
-  if game.screen is :kitchen(cook) and game.family.knowledge_of(cook) is some(knew) {
+  if screens.screen is :kitchen(cook) and game.family.knowledge_of(cook) is some(knew) {
     // The key starts the draft afresh if another tab changes what this cook inherits.
     <Kitchen key={(cook, copy knew)} cook={cook} knew={knew}/>
   } else {

@@ -1,10 +1,11 @@
 // The family tree, which shows how far the recipe has come and leads back to any cook.
 import ./cooks { Cook, cousins, reunion_year }
-import ./game { Screen }
+import ./game
 import ./loaf { bake }
 import ./pictures/loaf_shape { crumb_color, crust_color, shape_of }
 import ./pictures/portrait { Portrait }
 import ./recipe { Recipe }
+import ./screens { Screen }
 
 // Places are in hundredths of the tree's width and height. A cook stands over the middle of the
 // cousins who come from them.
@@ -32,10 +33,10 @@ pub view FamilyTree() {
       for cook in Cook.all { <Relative cook={cook}/> }
     </div>
     <button
-      class.primary={game.is_open(:reunion)}
-      disabled={not game.is_open(:reunion)}
-      aria-current={if game.screen == :reunion { "page" } else { none }}
-      on.click={game.visit(:reunion)}
+      class.primary={screens.is_open(:reunion)}
+      disabled={not screens.is_open(:reunion)}
+      aria-current={if screens.screen == :reunion { "page" } else { none }}
+      on.click={screens.visit(:reunion)}
     >
       "The reunion, {reunion_year}"
     </button>
@@ -51,9 +52,9 @@ view Relative(cook: Cook) {
     style.left="{across(cook)}%"
     style.top="{down(cook)}%"
     aria-label="{cook.called}, {cook.year}"
-    aria-current={if game.screen == @screen { "page" } else { none }}
-    disabled={not game.is_open(@screen)}
-    on.click={game.visit(@screen)}
+    aria-current={if screens.screen == @screen { "page" } else { none }}
+    disabled={not screens.is_open(@screen)}
+    on.click={screens.visit(@screen)}
   >
     <Portrait cook={cook}/>
     if game.family.turns.get(cook) is some(turn) { <TinySlice recipe={turn.recipe()}/> }

@@ -51,18 +51,6 @@ test "starting over asks first, and goes back to the unbaked loaf" {
   expect tab.is_visible("Bury the pot")
 }
 
-test "a half-made turn starts again when another tab changes what the cook inherits" {
-  tab = open_with(sample_game()[..1])
-  click_each(tab, ["Helga, 1946", "Iceland moss", "A low oven", "Heat: the change"])
-  other = open_tab("/")
-  click_each(other, ["Sigga, 1918", "White flour", "Flour: the change", "Hand it down"])
-  expect tab.texts(css(".recipe-card .line"))[0] == "Half rye, half white flour"
-  expect not tab.is_checked("A low oven")
-
-  click_each(other, ["Start over", "Forget them"])
-  expect tab.is_visible("Bury the pot")
-}
-
 test "two tabs that each finish a turn on their own branch lose neither" {
   tab = open_with(sample_game()[..1])
   other = open_tab("/")

@@ -1,15 +1,13 @@
-// What the page remembers: the player's decisions, and which screen they're on.
+// What the page remembers: the player's decisions.
 import json { Json }
 import storage
 import widgets/dialog
 import widgets/toasts
 import ./cooks { Cook }
 import ./family { Decision, Outcome, loses_unsaved_turn, record, replay }
+import ./screens
 import ./turn { Turn }
 import ./words { listed }
-
-// `first_loaf` is the opening as it's seen again later, with the loaf already dug up.
-pub type Screen = opening | first_loaf | kitchen(Cook) | reunion
 
 data Saved is Json { decisions: List<Decision> = [] }
 
@@ -23,27 +21,9 @@ live writer = storage.slot("family", Saved {}, shows_notice: false)
 var unsaved: Unsaved? = none
 pub var says_not_saved = false
 pub var says_not_kept = false
-var visited: Screen? = none
 
 live decisions = @unsaved?.decisions else @saved.value.decisions
 pub live family = replay(@decisions)
-
-// Where the story has got to.
-pub live latest: Screen = match @family.next_cook() {
-  some(:sigga) => :opening
-  some(cook) => :kitchen(cook)
-  none => :reunion
-}
-
-// Another tab can take back the turns that led to the screen that this one is visiting.
-pub live screen = if @visited is some(wanted) and is_open(wanted) { wanted } else { @latest }
-
-// Once a screen is showing it stays, so that another tab's turns don't carry off a half-made one.
-task hold_screen {
-  restart on @screen
-
-  @visited = @screen
-}
 
 task report_unreadable_save {
   run while @saved.is_unreadable
@@ -52,19 +32,6 @@ task report_unreadable_save {
 }
 
 fn warn(text: Str) { toasts.show(text, kind: :warning, duration: 15s) }
-
-pub fn is_open(wanted: Screen) -> Bool {
-  match wanted {
-    :opening | :first_loaf => true
-    :kitchen(cook) => @family.knowledge_of(cook) is not none
-    :reunion => @family.next_cook() is none
-  }
-}
-
-pub fn visit(wanted: Screen) {
-  @visited = wanted
-  Window.scroll_to("top")
-}
 
 // Keeps a cook's turn, and goes on to the next cook who's waiting.
 pub action finish(take turn: Turn) {
@@ -78,7 +45,7 @@ pub action finish(take turn: Turn) {
   }
 
   if outcome == :kept {
-    visit(@latest)
+    screens.visit(screens.latest)
   } else {
     warn("Another tab changed what {turn.cook.called} inherits, so that turn wasn't kept.")
   }
@@ -143,7 +110,7 @@ pub action start_over() {
   detail = "Every loaf and card since Guðrún's will be forgotten."
   if await dialog.confirm("Start over?", detail, accept: "Forget them", is_destructive: true) {
     forget_all()
-    visit(:opening)
+    screens.visit(:opening)
   }
 }
 

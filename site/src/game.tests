@@ -157,35 +157,6 @@ test "the player is told when their save can't be read, and its text is kept" {
   expect tab.stored(:local, "family.unread") == `{"decisions":[{"cook":"nobody"}]}`
 }
 
-test "a half-made turn stays when another tab takes back a turn on the other branch" {
-  tab = open_with(sample_game()[..5])
-  tab.click("A coffee can")
-  click_each(open_tab("/"), ["Einar, 1949", "Saccharin", "Hand it down", "Change it"])
-  expect heading(tab) == "David, Tucson, 1995" and tab.is_checked("A coffee can")
-}
-
-test "whatever another tab saves, a half-made turn stays if its cook inherits the same" {
-  set_time_limit(120s)
-  here = each(1, 2, 5, 9)
-  (cook, knew) = (Cook.all[here + 1], replay(sample_game()).turns[Cook.all[here + 1]].knew)
-
-  // This tab either opens in the kitchen, or falls back to it when the reunion is taken back.
-  tab = open_with(if each(true, false) { sample_game() } else { sample_game()[..here] })
-  if heading(tab) == "The reunion" { tab.click("The reunion, 2026") }
-  save_elsewhere(tab, sample_game()[..here])
-  choose_last_options(tab)
-  chosen = tab.texts(css(".option:has(:checked) strong"))
-  expect not chosen.is_empty()
-
-  for left_out in Cook.all {
-    theirs = sample_game().filter(decision => decision.cook != left_out)
-    if replay(theirs).knowledge_of(cook) != knew { continue }
-    save_elsewhere(tab, theirs)
-    expect heading(tab) == "{cook.called}, {cook.place}, {cook.year}"
-    expect tab.texts(css(".option:has(:checked) strong")) == chosen
-  }
-}
-
 const first_save =
   `{"decisions":[{"cook":"sigga","recipe":{"flour":"moss","sweet":"sugar","leaven":"soda",`
     + `"extra":"salt","liquid":"sour_milk","vessel":"pot","heat":"ground","time":"overnight"},`
@@ -194,12 +165,4 @@ const first_save =
 test "a turn is saved in the form that players' browsers already hold" {
   expect json.decode<Saved>(first_save).decisions == sample_game()[..1]
   expect json.encode(Saved { decisions: sample_game()[..1] }) == first_save
-}
-
-test "the reunion closes cleanly when another tab takes back a cousin's turn" {
-  tab = open_with(sample_game())
-  click_each(tab, ["Theo's card", "Theo's"])
-  (kept, next) = each((0, "The Way Grandmother Made It"), (10, "Theo, Lisbon, 2024"))
-  save_elsewhere(tab, sample_game()[..kept])
-  expect heading(tab) == next
 }

@@ -1,14 +1,14 @@
 // The first loaf, which bakes overnight in the ground.
 import ./card { first_card }
-import ./game
 import ./loaf_panel { LoafPanel }
 import ./pictures/hot_spring { HotSpring, Hour }
 import ./recipe { first_recipe }
 import ./recipe_card { RecipeCard }
+import ./screens
 
 pub view Opening() {
   // Somebody who comes back to look at the first loaf doesn't have to wait for it again.
-  var hour: Hour = if game.screen == :first_loaf { :morning } else { :dusk }
+  var hour: Hour = if screens.screen == :first_loaf { :morning } else { :dusk }
 
   action bake_overnight() {
     skip if running
@@ -29,8 +29,10 @@ pub view Opening() {
         "Guðrún bakes her rye bread in the ground, where a hot spring warms the shore. Carry her "
         "recipe through six generations of moves and shortages, and see what comes back."
       </p>
-      if game.latest != :opening {
-        <button class="onward" on.click={game.visit(game.latest)}>"Back to the family"</button>
+      if screens.latest != :opening {
+        <button class="onward" on.click={screens.visit(screens.latest)}>
+          "Back to the family"
+        </button>
       } else if @hour == :dusk {
         <button class="onward" on.click={bake_overnight()}>"Bury the pot"</button>
       } else {
@@ -53,7 +55,7 @@ view FirstLoaf() {
         "She writes it on a card, and nearly fills it. Each cook after her will have room for one "
         "thing: " <strong>"a change, or the reason for it."</strong>
       </p>
-      <button class="primary onward" on.click={game.visit(:kitchen(:sigga))}>
+      <button class="primary onward" on.click={screens.visit(:kitchen(:sigga))}>
         "Hand the card to Sigga"
       </button>
     </div>
