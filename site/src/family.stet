@@ -158,11 +158,6 @@ fn Family.heirs_of(self, cook: Cook) -> List<Cook> {
   Cook.all.filter(heir => heir != cook and heir.comes_from(cook) and @turns.has(heir))
 }
 
-// Whether one of my turns that hadn't been saved is missing from their family, or different there.
-pub fn loses_unsaved_turn(mine: Family, saved: Family, theirs: Family) -> Bool {
-  mine.turns.any((cook, turn) => saved.turns.get(cook) != turn and theirs.turns.get(cook) != turn)
-}
-
 // The earliest cook who hasn't baked yet.
 pub fn Family.next_cook(self) -> Cook? { Cook.all.first_where(cook => not @turns.has(cook)) }
 

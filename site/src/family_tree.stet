@@ -5,6 +5,7 @@ import ./loaf { bake }
 import ./pictures/loaf_shape { crumb_color, crust_color, shape_of }
 import ./pictures/portrait { Portrait }
 import ./recipe { Recipe }
+import ./saving
 import ./screens { Screen }
 
 // Places are in hundredths of the tree's width and height. A cook stands over the middle of the
@@ -25,7 +26,7 @@ pub view FamilyTree() {
         for cook in Cook.all {
           parent = cook.parent else continue
           <path
-            class.travelled={game.family.turns.has(parent)}
+            class.travelled={saving.family.turns.has(parent)}
             d="M{across(parent)} {down(parent) + 12.5}V{down(cook) - 2.5}H{across(cook)}V{down(cook)}"
           />
         }
@@ -57,7 +58,7 @@ view Relative(cook: Cook) {
     on.click={screens.visit(@screen)}
   >
     <Portrait cook={cook}/>
-    if game.family.turns.get(cook) is some(turn) { <TinySlice recipe={turn.recipe()}/> }
+    if saving.family.turns.get(cook) is some(turn) { <TinySlice recipe={turn.recipe()}/> }
     <span>{cook.called}</span>
   </button>
 }

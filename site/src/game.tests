@@ -1,8 +1,9 @@
 import json
 import test_tabs { BrowserTab, css, open_tab, wait }
-import ./family { Family }
+import ./family { Family, replay }
 import ./helpers { random_game, sample_game }
 import ./playing { choose_last_options, click_each, heading, open_with, save_elsewhere }
+import ./saving { Saved }
 
 with test_tabs
 

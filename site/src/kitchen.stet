@@ -9,11 +9,12 @@ import ./pictures/postcard { Postcard }
 import ./questions { Questions }
 import ./recipe { Part }
 import ./recipe_card { RecipeCard }
+import ./saving
 import ./story { aside_on_loaf, childhood, introduction }
 import ./writing { Legacy, WritingQuestion }
 
 pub view Kitchen(cook: Cook, knew: Knowledge) {
-  var draft = Draft(cook, knew, game.family.turns.get(cook))
+  var draft = Draft(cook, knew, saving.family.turns.get(cook))
   live turn = @draft.turn()
   live progress = (@draft.made() is not none, @turn is not none)
   var progress_at_first = @progress

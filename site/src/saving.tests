@@ -217,17 +217,17 @@ test "both notices stay on the screen, and neither covers the button that finish
   finish_turn(tab, first_game()[2])
   click_each(tab, ["Rye meal", "Three hours", "Time: the change"])
   wait(2s)
-  (button, notices) = (tab.bounding_box("Hand it down"), tab.bounding_boxes(css(".notice")))
-  expect notices.size == 2 and not notices[0].overlaps(notices[1])
-  expect notices.all(notice => notice.y >= 0.0 and not notice.overlaps(button))
+  (button, boxes) = (tab.bounding_box("Hand it down"), tab.bounding_boxes(css(".notice")))
+  expect boxes.size == 2 and not boxes[0].overlaps(boxes[1])
+  expect boxes.all(box => box.y >= 0.0 and not box.overlaps(button))
 }
 
 // A turn for any cook whose parent has baked, whether or not they've had one already.
 fn random_turn(edit rng: random.Rng, game: [Decision]) -> Decision {
-  family = replay(game)
-  ready = Cook.all.filter(cook => family.knowledge_of(cook) is not none)
+  played = replay(game)
+  ready = Cook.all.filter(cook => played.knowledge_of(cook) is not none)
   cook = ready[rng.below(ready.size)]
-  random_decision(edit rng, cook, family.knowledge_of(cook) else panic("this cook is ready"))
+  random_decision(edit rng, cook, played.knowledge_of(cook) else panic("this cook is ready"))
 }
 
 fn after_turn(game: [Decision], turn: Decision) -> List<Decision> {
@@ -251,8 +251,8 @@ data Expected {
 fn Expected.take_up_save(edit self) {
   if @saved == @known { return }
   (before, kept) = (replay(@known).turns.values(), replay(@saved).turns.values())
-  unsaved = replay(@shown).turns.values().filter(turn => not before.has(turn))
-  if not unsaved.all(turn => kept.has(turn)) { @says_not_kept = true }
+  only_here = replay(@shown).turns.values().filter(turn => not before.has(turn))
+  if not only_here.all(turn => kept.has(turn)) { @says_not_kept = true }
   (@shown, @known, @says_not_saved) = (@saved, @saved, false)
 }
 

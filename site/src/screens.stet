@@ -1,6 +1,6 @@
 // Which screen is showing, and which others the player may visit.
 import ./cooks { Cook }
-import ./game
+import ./saving
 
 // `first_loaf` is the opening as it's seen again later, with the loaf already dug up.
 pub type Screen = opening | first_loaf | kitchen(Cook) | reunion
@@ -8,7 +8,7 @@ pub type Screen = opening | first_loaf | kitchen(Cook) | reunion
 var visited: Screen? = none
 
 // Where the story has got to.
-pub live latest: Screen = match game.family.next_cook() {
+pub live latest: Screen = match saving.family.next_cook() {
   some(:sigga) => :opening
   some(cook) => :kitchen(cook)
   none => :reunion
@@ -27,8 +27,8 @@ task hold_screen {
 pub fn is_open(wanted: Screen) -> Bool {
   match wanted {
     :opening | :first_loaf => true
-    :kitchen(cook) => game.family.knowledge_of(cook) is not none
-    :reunion => game.family.next_cook() is none
+    :kitchen(cook) => saving.family.knowledge_of(cook) is not none
+    :reunion => saving.family.next_cook() is none
   }
 }
 
