@@ -19,65 +19,6 @@ test "each cook stands over their own descendants" {
     == [50.0, 25.0, 37.5, 75.0, 87.5]
 }
 
-test "looking at an old turn and leaving it as it was loses nothing" {
-  tab = open_with(sample_game()[..5])
-  tab.click("Sigga, 1918")
-  expect tab.is_checked("Iceland moss") and tab.is_checked("Flour: the reason")
-  click_each(tab, ["White flour", "Iceland moss", "Hand it down"])
-  expect heading(tab) == "David, Tucson, 1995"
-  click_each(tab, ["Guðrún, 1894", "Back to the family"])
-  expect heading(tab) == "David, Tucson, 1995"
-}
-
-test "changing an old turn asks first, and takes back only that cook's descendants" {
-  tab = open_with(sample_game())
-  click_each(tab, ["Peter, 1976", "Cocoa", "Hand it down"])
-  expect tab.is_visible("Joanne, Theo and Hana will have to bake again.")
-  tab.click("Cancel")
-  expect tab.count(css(".tiny-slice")) == 13 and tab.is_checked("Cocoa")
-
-  click_each(tab, ["Hand it down", "Change it"])
-  expect heading(tab) == "Joanne, Singapore, 2001" and tab.count(css(".tiny-slice")) == 10
-  expect tab.has_text(css(".memory"), "cocoa")
-}
-
-test "starting over asks first, and goes back to the unbaked loaf" {
-  tab = open_with(sample_game()[..3])
-  click_each(tab, ["Start over", "Cancel"])
-  expect heading(tab) == "Carol, Duluth, 1972"
-  click_each(tab, ["Start over", "Forget them"])
-  expect tab.is_visible("Bury the pot")
-  tab.reload()
-  expect tab.is_visible("Bury the pot")
-}
-
-test "two tabs that each finish a turn on their own branch lose neither" {
-  tab = open_with(sample_game()[..1])
-  other = open_tab("/")
-  click_each(tab, ["Helga, 1946", "Rye meal", "A low oven", "Heat: the change"])
-  click_each(other, ["Einar, 1949", "Saccharin", "A pan of steam", "Heat: the reason"])
-  other.click("Hand it down")
-  tab.click("Hand it down")
-  tab.reload()
-  expect heading(tab) == "Carol, Duluth, 1972" and not tab.is_disabled("Peter, 1976")
-}
-
-test "a change that another tab overtakes while it's being confirmed takes nothing back" {
-  tab = open_with(sample_game()[..4])
-  click_each(tab, ["Helga, 1946", "A pan of steam", "Hand it down"])
-  expect tab.is_visible("Carol will have to bake again.")
-
-  // Helga's moss is now unknown to her, and she has baked again without it.
-  other = open_tab("/")
-  click_each(other, [
-    "Sigga, 1918", "White flour", "Flour: the change", "Hand it down", "Change it",
-  ])
-  click_each(other, ["A moderate oven", "Heat: the change", "Hand it down"])
-  tab.click("Change it")
-  expect heading(other) == "Einar, Hull, 1949" and other.count(css(".tiny-slice")) == 3
-  expect heading(tab) == "Helga, Winnipeg, 1946"
-}
-
 test "the reunion can be left for a kitchen, and come back to" {
   tab = open_with(sample_game())
   click_each(tab, ["Wren, 2022", "The reunion, 2026"])

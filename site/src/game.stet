@@ -1,4 +1,5 @@
 // Finishing a turn and starting over, and the question that's asked before either loses a turn.
+// Their tests are with the rest of saving's, in saving.tests.
 import widgets/dialog
 import ./cooks { Cook }
 import ./saving

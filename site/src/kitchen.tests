@@ -174,39 +174,6 @@ test "Hana has to improvise indoors once the hot ground has been covered" {
   expect tab.texts(css(".option strong")) == ["The greenhouse pipes", "The lab's water bath"]
 }
 
-test "finished turns outlast a reload, and a half-made one starts again" {
-  tab = open_with(sample_game()[..1])
-  click_each(tab, ["Rye meal", "A low oven", "Heat: the change", "Hand it down", "Saccharin"])
-  tab.reload()
-  expect heading(tab) == "Einar, Hull, 1949" and not tab.is_checked("Saccharin")
-}
-
-test "a save that can't be read starts the story from the beginning" {
-  tab = open_with(sample_game())
-  tab.store(:local, "family", `{"decisions":[{"cook":"nobody"}]}`)
-  tab.reload()
-  expect tab.is_visible("Bury the pot")
-}
-
-test "a save whose recipe has a way in the wrong part can't be read either" {
-  tab = open_with(sample_game()[..1])
-  saved = tab.stored(:local, "family") else panic("it was just saved")
-  expect heading(tab) == "Helga, Winnipeg, 1946"
-  tab.store(:local, "family", saved.replace(`"flour":"moss"`, `"flour":"sugar"`))
-  tab.reload()
-  expect tab.is_visible("Bury the pot")
-}
-
-test "a saved turn that breaks the rules is played again, and the other branch is kept" {
-  var game = sample_game()[..4].list()
-  game[2].writing = :nothing  // Einar changed two things, so he has to write about one.
-  tab = open_with(game)
-  expect heading(tab) == "Einar, Hull, 1949"
-  click_each(tab, ["Saccharin", "A low oven", "Heat: the change", "Hand it down"])
-  tab.reload()
-  expect heading(tab) == "Peter, Leeds, 1976" and tab.count(css(".tiny-slice")) == 5
-}
-
 fn bottom_of(tab: BrowserTab, target: Str) -> F64 {
   box = tab.bounding_box(target)
   box.y + box.height

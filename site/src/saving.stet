@@ -8,7 +8,7 @@ import ./cooks { Cook }
 import ./family { Decision, Family, Outcome, record, replay }
 import ./turn { Turn }
 
-pub data Saved is Json { decisions: List<Decision> = [] }
+data Saved is Json { decisions: List<Decision> = [] }
 
 // A slot whose save has failed stops following other tabs, so there's one to read and one to write.
 // The slot's own notice doesn't come back once it's dismissed, so the page draws one.

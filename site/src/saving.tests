@@ -1,11 +1,12 @@
-// What's saved and what's said when the browser has no room.
-import json { Json }
+// All the page's tests of saving, under five headings: what's saved and how it loads, asking before
+// turns are lost, two tabs at once, a browser with no room, and drawn runs against a model.
+import json
 import random
 import test_tabs { BrowserTab, css, open_tab, wait }
-import ./cooks { Cook }
-import ./family { Decision, replay }
-import ./helpers { random_decision, sample_game }
-import ./playing { click_each, finish_turn, heading, open_with, save_elsewhere }
+import ./helpers { random_decision, random_game, sample_game }
+import ./playing {
+  choose_last_options, click_each, finish_turn, heading, open_with, save_elsewhere,
+}
 import ./reunion/games { first_game }
 
 with test_tabs
@@ -17,6 +18,9 @@ fn times_said(tab: BrowserTab, notice: Str) -> Int {
   tab.screen().split_text(notice).list().size - 1
 }
 
+// This goes by the button, so that it finds a toast too.
+fn has_no_notice(tab: BrowserTab) -> Bool { not tab.is_visible("Dismiss") }
+
 fn dismiss(tab: BrowserTab, notice: Str) {
   place = if notice == not_saved { "first" } else { "last" }
   tab.click(css(".notice:{place}-child button", text: "Dismiss"))
@@ -24,16 +28,307 @@ fn dismiss(tab: BrowserTab, notice: Str) {
 
 fn cooks_with_loaves(tab: BrowserTab) -> List<Text> { tab.texts(css(".relative:has(.tiny-slice)")) }
 
-data Save is Json { decisions: List<Decision> = [] }
-
 fn saved_in(tab: BrowserTab) -> List<Decision> {
-  json.decode<Save>(tab.stored(:local, "family") else panic("nothing is saved")).decisions
+  json.decode<Saved>(tab.stored(:local, "family") else panic("nothing is saved")).decisions
 }
 
 fn leave_opening(tab: BrowserTab) {
   tab.click("Bury the pot")
   wait(4s)
   tab.click("Hand the card to Sigga")
+}
+
+// --- What's saved, and how it loads ---
+
+const first_save =
+  `{"decisions":[{"cook":"sigga","recipe":{"flour":"moss","sweet":"sugar","leaven":"soda",`
+    + `"extra":"salt","liquid":"sour_milk","vessel":"pot","heat":"ground","time":"overnight"},`
+    + `"writing":{"reason":"flour"}}]}`
+
+test "a turn is saved in the form that players' browsers already hold" {
+  expect json.decode<Saved>(first_save).decisions == sample_game()[..1]
+  expect json.encode(Saved { decisions: sample_game()[..1] }) == first_save
+}
+
+test "finished turns outlast a reload, and a half-made one starts again" {
+  tab = open_with(sample_game()[..1])
+  click_each(tab, ["Rye meal", "A low oven", "Heat: the change", "Hand it down", "Saccharin"])
+  tab.reload()
+  expect heading(tab) == "Einar, Hull, 1949" and not tab.is_checked("Saccharin")
+}
+
+test "a saved turn that breaks the rules is played again, and the other branch is kept" {
+  var game = sample_game()[..4].list()
+  game[2].writing = :nothing  // Einar changed two things, so he has to write about one.
+  tab = open_with(game)
+  expect heading(tab) == "Einar, Hull, 1949"
+  click_each(tab, ["Saccharin", "A low oven", "Heat: the change", "Hand it down"])
+  tab.reload()
+  expect heading(tab) == "Peter, Leeds, 1976" and tab.count(css(".tiny-slice")) == 5
+}
+
+test "the player is told when their save can't be read, and its text is kept" {
+  notice = "Your saved story couldn't be read, so it begins again."
+  tab = open_with([])
+  expect not tab.is_visible(notice)
+  tab.store(:local, "family", `{"decisions":[{"cook":"nobody"}]}`)
+  tab.reload()
+  expect tab.is_visible(notice)
+
+  tab.click("Bury the pot")
+  wait(4s)
+  click_each(tab, ["Hand the card to Sigga", "White flour", "Flour: the change", "Hand it down"])
+  expect tab.stored(:local, "family.unread") == `{"decisions":[{"cook":"nobody"}]}`
+}
+
+test "a save that can't be read starts the story from the beginning" {
+  tab = open_with(sample_game())
+  tab.store(:local, "family", `{"decisions":[{"cook":"nobody"}]}`)
+  tab.reload()
+  expect tab.is_visible("Bury the pot")
+}
+
+test "a save whose recipe has a way in the wrong part can't be read either" {
+  tab = open_with(sample_game()[..1])
+  saved = tab.stored(:local, "family") else panic("it was just saved")
+  expect heading(tab) == "Helga, Winnipeg, 1946"
+  tab.store(:local, "family", saved.replace(`"flour":"moss"`, `"flour":"sugar"`))
+  tab.reload()
+  expect tab.is_visible("Bury the pot")
+}
+
+test "clearing the site's data takes a saved game back to the opening, with no notice" {
+  tab = open_with(first_game()[..5])
+  tab.store(:local, "family", none)
+  expect tab.is_visible("Bury the pot") and has_no_notice(tab)
+}
+
+// --- Asking before turns are lost ---
+
+test "looking at an old turn and leaving it as it was loses nothing" {
+  tab = open_with(sample_game()[..5])
+  tab.click("Sigga, 1918")
+  expect tab.is_checked("Iceland moss") and tab.is_checked("Flour: the reason")
+  click_each(tab, ["White flour", "Iceland moss", "Hand it down"])
+  expect heading(tab) == "David, Tucson, 1995"
+  click_each(tab, ["Guðrún, 1894", "Back to the family"])
+  expect heading(tab) == "David, Tucson, 1995"
+}
+
+test "changing an old turn asks first, and takes back only that cook's descendants" {
+  tab = open_with(sample_game())
+  click_each(tab, ["Peter, 1976", "Cocoa", "Hand it down"])
+  expect tab.is_visible("Joanne, Theo and Hana will have to bake again.")
+  tab.click("Cancel")
+  expect tab.count(css(".tiny-slice")) == 13 and tab.is_checked("Cocoa")
+
+  click_each(tab, ["Hand it down", "Change it"])
+  expect heading(tab) == "Joanne, Singapore, 2001" and tab.count(css(".tiny-slice")) == 10
+  expect tab.has_text(css(".memory"), "cocoa")
+}
+
+test "Escape puts the question away, and leaves both the half-made turn and the save alone" {
+  tab = open_with(first_game())
+  click_each(tab, ["Peter, 1976", "Cocoa", "Hand it down"])
+  expect tab.is_visible("Change what Peter did?")
+  tab.press("escape")
+  expect not tab.is_visible("Change what Peter did?")
+  expect tab.is_checked("Cocoa") and cooks_with_loaves(tab).size == 13
+
+  tab.reload()
+  expect heading(tab) == "The reunion"
+  tab.click("Peter, 1976")
+  expect tab.is_checked("Raisins")
+  click_each(tab, ["Guðrún, 1894", "Back to the family"])
+  expect heading(tab) == "The reunion"
+}
+
+test "starting over asks first, and goes back to the unbaked loaf" {
+  tab = open_with(sample_game()[..3])
+  click_each(tab, ["Start over", "Cancel"])
+  expect heading(tab) == "Carol, Duluth, 1972"
+  click_each(tab, ["Start over", "Forget them"])
+  expect tab.is_visible("Bury the pot")
+  tab.reload()
+  expect tab.is_visible("Bury the pot")
+}
+
+test "changing Sigga's flour in a finished game names all eleven who come after her" {
+  tab = open_with(sample_game())
+  click_each(tab, ["Sigga, 1918", "White flour", "Hand it down"])
+  expect tab.is_visible(
+    "Helga, Einar, Carol, Peter, David, Kristin, Joanne, Mateo, Wren, Theo and Hana "
+      + "will have to bake again."
+  )
+}
+
+// Every set of a cook's descendants who can have baked, given that each needs their parent to have.
+fn possible_heirs(cook: Cook) -> List<List<Cook>> {
+  var sets: List<List<Cook>> = [[]]
+  for child in cook.children() {
+    branches = possible_heirs(child).map(heirs => heirs + [child])
+    sets = sets + sets.flat_map(others => branches.map(branch => others + branch))
+  }
+
+  sets
+}
+
+// Helga's branch can stand in 11 ways, and Einar's in 7.
+expect Set.of(possible_heirs(:sigga)).size == 77
+
+test "whoever is changed, and whoever has baked since, the question names just those who lose out" {
+  set_time_limit(120s)
+  cook = Cook.all[each(1..Cook.all.size)]
+  heirs = possible_heirs(cook)[each(0..possible_heirs(cook).size)]
+  tab = open_with(
+    sample_game()
+      .filter(it => it.cook == cook or heirs.has(it.cook) or not it.cook.comes_from(cook))
+  )
+  before = replay(saved_in(tab))
+
+  tab.click("{cook.called}, {cook.year}")
+  choose_last_options(tab)
+  tab.click(css("footer button"))
+  expect tab.is_visible("Change it") == not heirs.is_empty()
+  asked = tab.texts(css("dialog p")).join(" ")
+  if not heirs.is_empty() { tab.click("Change it") }
+
+  after = replay(saved_in(tab))
+  for other in Cook.all.filter(other => other != cook) {
+    expect asked.contains(other.called) == heirs.has(other)
+    expect after.turns.get(other) == if heirs.has(other) { none } else { before.turns.get(other) }
+  }
+}
+
+// --- Two tabs at once ---
+
+test "two tabs that each finish a turn on their own branch lose neither" {
+  tab = open_with(sample_game()[..1])
+  other = open_tab("/")
+  click_each(tab, ["Helga, 1946", "Rye meal", "A low oven", "Heat: the change"])
+  click_each(other, ["Einar, 1949", "Saccharin", "A pan of steam", "Heat: the reason"])
+  other.click("Hand it down")
+  tab.click("Hand it down")
+  tab.reload()
+  expect heading(tab) == "Carol, Duluth, 1972" and not tab.is_disabled("Peter, 1976")
+}
+
+test "a cook's own turn from another tab is replaced without a question" {
+  tab = open_with(first_game()[..8])
+  other = open_tab("/")
+  click_each(tab, ["Egg whites", "Leaven: the reason"])
+  click_each(other, ["Sourdough", "Leaven: the change", "Pack it for the reunion"])
+  tab.click("Pack it for the reunion")
+  expect not tab.is_visible("Change it") and has_no_notice(tab) and has_no_notice(other)
+
+  other.reload()
+  expect heading(other) == "Wren, Portland, 2022"
+  other.click("Mateo, 2020")
+  expect other.is_checked("Egg whites") and other.is_checked("Leaven: the reason")
+}
+
+test "a yes doesn't cover a turn that another tab takes while the question is up" {
+  tab = open_with(sample_game()[..4])
+  click_each(tab, ["Helga, 1946", "A pan of steam", "Hand it down"])
+  expect tab.is_visible("Carol will have to bake again.")
+
+  other = open_tab("/")
+  click_each(other, ["David, 1995", "A coffee can", "Vessel: the change", "Hand it down"])
+  tab.click("Change it")
+  expect other.count(css(".tiny-slice")) == 6
+  expect tab.is_visible("Carol and David will have to bake again.")
+  tab.click("Change it")
+  expect other.count(css(".tiny-slice")) == 4 and heading(tab) == "Carol, Duluth, 1972"
+}
+
+test "a tab that slept through the rest of the game asks before it takes any of that back" {
+  tab = open_with(sample_game()[..1])
+  save_elsewhere(tab, sample_game(), is_heard: false)
+  click_each(tab, ["Rye meal", "A pan of steam", "Heat: the change", "Hand it down"])
+  expect tab.is_visible("Carol, David, Kristin, Mateo and Wren will have to bake again.")
+  tab.click("Cancel")
+  tab.reload()
+  expect heading(tab) == "The reunion"
+}
+
+test "a change that another tab overtakes while it's being confirmed takes nothing back" {
+  tab = open_with(sample_game()[..4])
+  click_each(tab, ["Helga, 1946", "A pan of steam", "Hand it down"])
+  expect tab.is_visible("Carol will have to bake again.")
+
+  // Helga's moss is now unknown to her, and she has baked again without it.
+  other = open_tab("/")
+  click_each(other, [
+    "Sigga, 1918", "White flour", "Flour: the change", "Hand it down", "Change it",
+  ])
+  click_each(other, ["A moderate oven", "Heat: the change", "Hand it down"])
+  tab.click("Change it")
+  expect heading(other) == "Einar, Hull, 1949" and other.count(css(".tiny-slice")) == 3
+  expect heading(tab) == "Helga, Winnipeg, 1946"
+}
+
+test "the player is told when their turn is dropped because another tab overtook it" {
+  notice = "Another tab changed what Helga inherits, so that turn wasn't kept."
+  tab = open_with(sample_game()[..4])
+  click_each(tab, ["Helga, 1946", "A pan of steam", "Hand it down"])
+  var changed = sample_game()[..1].list()
+  changed[0].writing = :change(:flour)
+  save_elsewhere(tab, each(changed, []))
+  expect not tab.is_visible(notice)
+  tab.click("Change it")
+  expect tab.is_visible(notice)
+}
+
+// How many cooks after Guðrún have baked.
+type Progress = Int where 0 <= it <= 12
+
+test "whatever another tab saves, and whenever, a turn is only lost if a question named it" (
+  seed: u64,
+  here: Progress,
+  there: Progress,
+  is_same_game: Bool,
+  is_heard: Bool,
+  cook: Cook,
+) {
+  set_time_limit(120s)
+  if cook == :gudrun { return }
+  (mine, theirs) = (random_game(seed), random_game(if is_same_game { seed } else { seed +% 1 }))
+  tab = open_with(mine[..max(here, Int(cook))])
+  tab.click("{cook.called}, {cook.year}")
+  choose_last_options(tab)
+
+  // This tab either sleeps through the other's save, or hears of it just after the button's
+  // pressed.
+  if not is_heard { save_elsewhere(tab, theirs[..there], is_heard: false) }
+  tab.click(css("footer button"))
+  if is_heard { save_elsewhere(tab, theirs[..there]) }
+
+  var asked = ""
+  while tab.is_visible("Change it") {
+    asked += tab.texts(css("dialog")).join(" ")
+    tab.click("Change it")
+  }
+
+  (before, after) = (replay(theirs[..there]), replay(saved_in(tab)))
+  expect after.turns.has(cook) or not before.turns.has(cook)
+  for other in Cook.all {
+    if other == cook or after.turns.get(other) == before.turns.get(other) { continue }
+    expect asked.contains(other.called) and other.comes_from(cook) and not after.turns.has(other)
+  }
+}
+
+// --- A browser with no room ---
+
+test "a full browser says so, and the turns that it couldn't save are saved once there's room" {
+  tab = open_with(sample_game()[..1])
+  tab.set_storage_full(true)
+  click_each(tab, ["Rye meal", "A low oven", "Heat: the change", "Hand it down"])
+  expect tab.is_visible("Your changes couldn't be saved on this device.")
+  click_each(tab, ["Saccharin", "A low oven", "Heat: the change", "Hand it down"])
+  tab.set_storage_full(false)
+  click_each(tab, ["Three hours", "Time: the change", "Hand it down"])
+  tab.reload()
+  expect heading(tab) == "Peter, Leeds, 1976"
 }
 
 // A tab in the first game, where Helga's turn couldn't be saved and the notice was dismissed.
@@ -154,9 +449,6 @@ fn open_with_unsaved_start_over() -> BrowserTab {
   tab
 }
 
-// This goes by the button, so that it finds a toast too.
-fn has_no_notice(tab: BrowserTab) -> Bool { not tab.is_visible("Dismiss") }
-
 test "a reload undoes a start over that couldn't be saved" {
   tab = open_with_unsaved_start_over()
   tab.reload()
@@ -172,42 +464,6 @@ test "another tab's save undoes a start over that couldn't be saved, with no not
   expect heading(tab) == "Kristin, Seattle, 1998"
 }
 
-test "a cook's own turn from another tab is replaced without a question" {
-  tab = open_with(first_game()[..8])
-  other = open_tab("/")
-  click_each(tab, ["Egg whites", "Leaven: the reason"])
-  click_each(other, ["Sourdough", "Leaven: the change", "Pack it for the reunion"])
-  tab.click("Pack it for the reunion")
-  expect not tab.is_visible("Change it") and has_no_notice(tab) and has_no_notice(other)
-
-  other.reload()
-  expect heading(other) == "Wren, Portland, 2022"
-  other.click("Mateo, 2020")
-  expect other.is_checked("Egg whites") and other.is_checked("Leaven: the reason")
-}
-
-test "clearing the site's data takes a saved game back to the opening, with no notice" {
-  tab = open_with(first_game()[..5])
-  tab.store(:local, "family", none)
-  expect tab.is_visible("Bury the pot") and has_no_notice(tab)
-}
-
-test "Escape puts the question away, and leaves both the half-made turn and the save alone" {
-  tab = open_with(first_game())
-  click_each(tab, ["Peter, 1976", "Cocoa", "Hand it down"])
-  expect tab.is_visible("Change what Peter did?")
-  tab.press("escape")
-  expect not tab.is_visible("Change what Peter did?")
-  expect tab.is_checked("Cocoa") and cooks_with_loaves(tab).size == 13
-
-  tab.reload()
-  expect heading(tab) == "The reunion"
-  tab.click("Peter, 1976")
-  expect tab.is_checked("Raisins")
-  click_each(tab, ["Guðrún, 1894", "Back to the family"])
-  expect heading(tab) == "The reunion"
-}
-
 test "both notices stay on the screen, and neither covers the button that finishes a turn" {
   set_time_limit(120s)
   (width, height) = each((390, 740), (1280, 800))
@@ -221,6 +477,8 @@ test "both notices stay on the screen, and neither covers the button that finish
   expect boxes.size == 2 and not boxes[0].overlaps(boxes[1])
   expect boxes.all(box => box.y >= 0.0 and not box.overlaps(button))
 }
+
+// --- Drawn runs against a model ---
 
 // A turn for any cook whose parent has baked, whether or not they've had one already.
 fn random_turn(edit rng: random.Rng, game: [Decision]) -> Decision {
