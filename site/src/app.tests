@@ -1,7 +1,7 @@
 import test_tabs { css, open_tab, wait }
 import ./cooks { Cook }
 import ./helpers { sample_game }
-import ./playing { choose_last_options, heading, open_with }
+import ./playing { choose_last_options, heading, leave_opening, open_with }
 
 with test_tabs
 
@@ -34,9 +34,7 @@ test "the first loaf bakes overnight, and is drawn, described and written down" 
 
 test "a family that only ever writes reasons gets to the reunion with Guðrún's eight lines" {
   tab = open_tab("/")
-  tab.click("Bury the pot")
-  wait(4s)
-  tab.click("Hand the card to Sigga")
+  leave_opening(tab)
   for cook in Cook.all[1..] {
     expect heading(tab) == "{cook.called}, {cook.place}, {cook.year}"
     expect tab.is_focused(css("h1"))

@@ -1,6 +1,6 @@
-import test_tabs { css, open_tab, wait }
+import test_tabs { css, open_tab }
 import ./helpers { sample_game }
-import ./playing { click_each, heading, open_with }
+import ./playing { click_each, heading, leave_opening, open_with }
 
 with test_tabs
 
@@ -35,9 +35,8 @@ test "the slice beside a cook has the color of their own loaf" {
 
 test "looking back from Sigga's kitchen doesn't unbake the first loaf" {
   tab = open_tab("/")
-  tab.click("Bury the pot")
-  wait(4s)
-  click_each(tab, ["Hand the card to Sigga", "Guðrún, 1894"])
+  leave_opening(tab)
+  tab.click("Guðrún, 1894")
   expect tab.is_visible("The first loaf") and not tab.is_visible("Bury the pot")
   tab.click("Hand the card to Sigga")
   expect heading(tab) == "Sigga, Reykjavík, 1918"
@@ -46,11 +45,7 @@ test "looking back from Sigga's kitchen doesn't unbake the first loaf" {
 test "however far the story has got, a cook whose slice is in the tree shows their loaf at once" {
   set_time_limit(120s)
   tab = open_with(sample_game()[..each(0, 1, 6, 12)])
-  if tab.is_visible("Bury the pot") {
-    tab.click("Bury the pot")
-    wait(4s)
-    tab.click("Hand the card to Sigga")
-  }
+  if tab.is_visible("Bury the pot") { leave_opening(tab) }
 
   // Guðrún comes last, since her screen has no tree.
   for cook in Cook.all[..tab.count(css(".tiny-slice"))].reversed() {

@@ -1,8 +1,8 @@
-import test_tabs { BrowserTab, becomes_true, css, open_tab, wait }
+import test_tabs { BrowserTab, becomes_true, css, open_tab }
 import ./cooks { Cook }
 import ./family { Decision }
 import ./helpers { recipe_with, sample_game }
-import ./playing { click_each, heading, open_with }
+import ./playing { click_each, heading, leave_opening, open_with }
 import ./recipe { Way }
 import ./reunion/games { first_game }
 import ./story
@@ -12,9 +12,7 @@ with test_tabs
 
 test "a cook chooses a way, sees the loaf, writes on the card and hands it down" {
   tab = open_tab("/")
-  tab.click("Bury the pot")
-  wait(4s)
-  tab.click("Hand the card to Sigga")
+  leave_opening(tab)
   expect heading(tab) == "Sigga, Reykjavík, 1918" and tab.count(css(".tasting")) == 0
 
   tab.click("White flour")
@@ -54,14 +52,8 @@ test "the loaf waits for the last choice, and the card is the inherited one unti
 
 test "a reason goes in the margin in place of the change, and the page says who will know what" {
   tab = open_with([])
-  tab.click("Bury the pot")
-  wait(4s)
-  click_each(tab, [
-    "Hand the card to Sigga",
-    "Iceland moss",
-    "Flour: the change",
-    "Flour: the reason",
-  ])
+  leave_opening(tab)
+  click_each(tab, ["Iceland moss", "Flour: the change", "Flour: the reason"])
   expect tab.texts(css(".recipe-card .line"))[0] == "Six cups of rye meal"
   expect tab.texts(css(".recipe-card .note")) == ["No rye to be had, with the war."]
   expect tab.texts(css(".legacy li")) == [

@@ -1,6 +1,6 @@
 // Steps that the page tests share.
 import json
-import test_tabs { BrowserTab, css, open_blank_tab }
+import test_tabs { BrowserTab, css, open_blank_tab, wait }
 import ./family { Decision }
 import ./recipe { Part }
 import ./words { capitalized }
@@ -20,6 +20,13 @@ pub fn open_with(decisions: List<Decision>) -> BrowserTab {
 
 pub fn click_each(tab: BrowserTab, labels: [Str]) {
   for label in labels { tab.click(label) }
+}
+
+// Bakes the first loaf, and goes on to Sigga's kitchen.
+pub fn leave_opening(tab: BrowserTab) {
+  tab.click("Bury the pot")
+  wait(4s)
+  tab.click("Hand the card to Sigga")
 }
 
 // Answers each question in a kitchen with its last option.

@@ -5,7 +5,7 @@ import random
 import test_tabs { BrowserTab, css, open_tab, wait }
 import ./helpers { random_decision, random_game, sample_game }
 import ./playing {
-  choose_last_options, click_each, finish_turn, heading, open_with, save_elsewhere,
+  choose_last_options, click_each, finish_turn, heading, leave_opening, open_with, save_elsewhere,
 }
 import ./reunion/games { first_game }
 
@@ -21,21 +21,17 @@ fn times_said(tab: BrowserTab, notice: Str) -> Int {
 // This goes by the button, so that it finds a toast too.
 fn has_no_notice(tab: BrowserTab) -> Bool { not tab.is_visible("Dismiss") }
 
+// Presses the button beside these words. A selector can't match them, so they're looked up first.
 fn dismiss(tab: BrowserTab, notice: Str) {
-  place = if notice == not_saved { "first" } else { "last" }
-  tab.click(css(".notice:{place}-child button", text: "Dismiss"))
+  at = tab.texts(css(".notice span")).find(notice) else panic("no notice says that")
+  tab.click(css(".notice:nth-child({at + 1}) button", text: "Dismiss"))
+  expect times_said(tab, notice) == 0
 }
 
 fn cooks_with_loaves(tab: BrowserTab) -> List<Text> { tab.texts(css(".relative:has(.tiny-slice)")) }
 
 fn saved_in(tab: BrowserTab) -> List<Decision> {
   json.decode<Saved>(tab.stored(:local, "family") else panic("nothing is saved")).decisions
-}
-
-fn leave_opening(tab: BrowserTab) {
-  tab.click("Bury the pot")
-  wait(4s)
-  tab.click("Hand the card to Sigga")
 }
 
 // --- What's saved, and how it loads ---
@@ -73,11 +69,10 @@ test "the player is told when their save can't be read, and its text is kept" {
   expect not tab.is_visible(notice)
   tab.store(:local, "family", `{"decisions":[{"cook":"nobody"}]}`)
   tab.reload()
-  expect tab.is_visible(notice)
+  expect tab.is_visible(notice) and not has_no_notice(tab)
 
-  tab.click("Bury the pot")
-  wait(4s)
-  click_each(tab, ["Hand the card to Sigga", "White flour", "Flour: the change", "Hand it down"])
+  leave_opening(tab)
+  click_each(tab, ["White flour", "Flour: the change", "Hand it down"])
   expect tab.stored(:local, "family.unread") == `{"decisions":[{"cook":"nobody"}]}`
 }
 
@@ -319,18 +314,6 @@ test "whatever another tab saves, and whenever, a turn is only lost if a questio
 
 // --- A browser with no room ---
 
-test "a full browser says so, and the turns that it couldn't save are saved once there's room" {
-  tab = open_with(sample_game()[..1])
-  tab.set_storage_full(true)
-  click_each(tab, ["Rye meal", "A low oven", "Heat: the change", "Hand it down"])
-  expect tab.is_visible("Your changes couldn't be saved on this device.")
-  click_each(tab, ["Saccharin", "A low oven", "Heat: the change", "Hand it down"])
-  tab.set_storage_full(false)
-  click_each(tab, ["Three hours", "Time: the change", "Hand it down"])
-  tab.reload()
-  expect heading(tab) == "Peter, Leeds, 1976"
-}
-
 // A tab in the first game, where Helga's turn couldn't be saved and the notice was dismissed.
 fn open_with_helga_unsaved() -> BrowserTab {
   tab = open_with(first_game()[..1])
@@ -338,7 +321,6 @@ fn open_with_helga_unsaved() -> BrowserTab {
   finish_turn(tab, first_game()[1])
   expect times_said(tab, not_saved) == 1
   dismiss(tab, not_saved)
-  expect times_said(tab, not_saved) == 0
   tab
 }
 

@@ -3,8 +3,7 @@ import ../family { Decision }
 import ../helpers { guests_of, random_game }
 import ../recipe { Way }
 import ./games {
-  first_game, hot_ground_game, late_oven_game, lost_rye_game, steam_game, three_heats_game,
-  two_ovens_game,
+  first_game, late_oven_game, lost_rye_game, steam_game, three_heats_game, two_ovens_game,
 }
 import ./vote { winner }
 
