@@ -174,24 +174,29 @@ expect Set.of(possible_heirs(:sigga)).size == 77
 test "whoever is changed, and whoever has baked since, the question names just those who lose out" {
   set_time_limit(120s)
   cook = Cook.all[each(1..Cook.all.size)]
-  heirs = possible_heirs(cook)[each(0..possible_heirs(cook).size)]
-  tab = open_with(
-    sample_game()
-      .filter(it => it.cook == cook or heirs.has(it.cook) or not it.cook.comes_from(cook))
-  )
-  before = replay(saved_in(tab))
+  game = sample_game()
 
-  tab.click("{cook.called}, {cook.year}")
-  choose_last_options(tab)
-  tab.click(css("footer button"))
-  expect tab.is_visible("Change it") == not heirs.is_empty()
-  asked = tab.texts(css("dialog p")).join(" ")
-  if not heirs.is_empty() { tab.click("Change it") }
+  // Opening the page takes longer than a case does, so one tab goes through all of a cook's.
+  tab = open_with(game[..Int(cook)])
+  for heirs in possible_heirs(cook) {
+    save_elsewhere(
+      tab,
+      game.filter(it => it.cook == cook or heirs.has(it.cook) or not it.cook.comes_from(cook)),
+    )
+    before = replay(saved_in(tab))
 
-  after = replay(saved_in(tab))
-  for other in Cook.all.filter(other => other != cook) {
-    expect asked.contains(other.called) == heirs.has(other)
-    expect after.turns.get(other) == if heirs.has(other) { none } else { before.turns.get(other) }
+    tab.click("{cook.called}, {cook.year}")
+    choose_last_options(tab)
+    tab.click(css("footer button"))
+    expect tab.is_visible("Change it") == not heirs.is_empty()
+    asked = tab.texts(css("dialog p")).join(" ")
+    if not heirs.is_empty() { tab.click("Change it") }
+
+    after = replay(saved_in(tab))
+    for other in Cook.all.filter(other => other != cook) {
+      expect asked.contains(other.called) == heirs.has(other)
+      expect after.turns.get(other) == if heirs.has(other) { none } else { before.turns.get(other) }
+    }
   }
 }
 
