@@ -1,6 +1,6 @@
 import test_tabs { css, open_tab, wait }
 import ./cooks { Cook }
-import ./helpers { sample_game }
+import ./games { sample_game }
 import ./playing { choose_last_options, heading, leave_opening, open_with }
 
 with test_tabs

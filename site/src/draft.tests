@@ -1,5 +1,6 @@
 import ./family { replay }
-import ./helpers { recipe_with, sample_game }
+import ./games { sample_game }
+import ./helpers { recipe_with }
 
 fn draft_for(cook: Cook) -> Draft {
   Draft(cook, replay(sample_game()).knowledge_of(cook) else panic("everyone has baked"), none)

@@ -1,4 +1,5 @@
-import ./helpers { random_game, recipe_with, sample_game }
+import ./games { game_with_unfair, move, sample_game }
+import ./helpers { random_game }
 
 test "the cousins end up with four different cards" {
   family = replay(sample_game())
@@ -42,8 +43,8 @@ test "taking back a turn takes back its descendants', and leaves the other branc
 }
 
 test "a saved decision that breaks the rules is left out, with those that depend on it" {
-  var game = sample_game()
-  game[2].recipe = recipe_with([:moss, :carrot, :steamer])  // Einar never saw the moss go in.
+  // Einar never saw the moss go in.
+  game = game_with_unfair(sample_game(), move(:einar, [:moss, :carrot, :steamer], :change(:sweet)))
   expect replay(game).turns.keys()
     == [:gudrun, :sigga, :helga, :carol, :david, :kristin, :mateo, :wren]
 }

@@ -1,5 +1,5 @@
 import test_tabs { css, open_tab }
-import ./helpers { sample_game }
+import ./games { sample_game }
 import ./playing { click_each, heading, leave_opening, open_with }
 
 with test_tabs

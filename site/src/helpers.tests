@@ -3,11 +3,17 @@ import ./card { Knowledge, choices }
 import ./cooks { Cook, cousins }
 import ./family { Decision, Family, replay }
 import ./recipe { Part, Recipe, Way, first_recipe, parts_from }
+import ./reunion/vote { TieBreaks }
 import ./turn { Turn, first_turn, take_turn, writings }
 
 // The first recipe, with these ways in place of its own. Any recipe can be made like this.
 pub fn recipe_with(ways: [Way]) -> Recipe {
   parts_from(part => ways.last_where(way => way.part == part) else first_recipe.get(part))
+}
+
+// The player has chosen these ways, and no others.
+pub fn choosing(ways: [Way]) -> TieBreaks {
+  parts_from(part => ways.last_where(way => way.part == part))
 }
 
 // A turn in which each choice is made at random from those on offer.
@@ -32,58 +38,6 @@ pub fn random_game(seed: u64) -> List<Decision> {
   }
 
   decisions
-}
-
-// A game that has a bit of everything, and whose results the tests work out by hand.
-// Sigga's moss is never written down, and lasts by memory as far as Kristin. Einar's carrots reach
-// the card. Nobody on his side writes over the hot ground, so Hana can bury her loaf.
-pub fn sample_game() -> List<Decision> {
-  [
-    Decision { cook: :sigga, recipe: recipe_with([:moss]), writing: :reason(:flour) },
-    Decision { cook: :helga, recipe: recipe_with([:moss, :low_oven]), writing: :change(:heat) },
-    Decision { cook: :einar, recipe: recipe_with([:carrot, :steamer]), writing: :change(:sweet) },
-    Decision {
-      cook: :carol,
-      recipe: recipe_with([:moss, :low_oven, :all_day]),
-      writing: :change(:time),
-    },
-    Decision {
-      cook: :peter,
-      recipe: recipe_with([:carrot, :raisins, :hot_oven]),
-      writing: :reason(:extra),
-    },
-    Decision {
-      cook: :david,
-      recipe: recipe_with([:low_oven, :all_day, :coffee_can]),
-      writing: :change(:vessel),
-    },
-    Decision {
-      cook: :kristin,
-      recipe: recipe_with([:moss, :low_oven, :all_day, :water]),
-      writing: :change(:liquid),
-    },
-    Decision {
-      cook: :joanne,
-      recipe: recipe_with([:carrot, :raisins, :rice_cooker]),
-      writing: :reason(:heat),
-    },
-    Decision {
-      cook: :mateo,
-      recipe: recipe_with([:low_oven, :all_day, :coffee_can, :sourdough]),
-      writing: :change(:leaven),
-    },
-    Decision {
-      cook: :wren,
-      recipe: recipe_with([:cornmeal, :low_oven, :all_day, :water]),
-      writing: :reason(:flour),
-    },
-    Decision {
-      cook: :theo,
-      recipe: recipe_with([:banana, :raisins, :steamer]),
-      writing: :change(:sweet),
-    },
-    Decision { cook: :hana, recipe: recipe_with([:carrot]), writing: :nothing },
-  ]
 }
 
 pub fn guests_of(decisions: [Decision]) -> List<Turn> {

@@ -1,10 +1,10 @@
 import test_tabs { BrowserTab, becomes_true, css, open_tab }
 import ./cooks { Cook }
 import ./family { Decision }
-import ./helpers { recipe_with, sample_game }
+import ./games { first_game, game_with, move, sample_game, up_to }
+import ./helpers { recipe_with }
 import ./playing { click_each, heading, leave_opening, open_with }
 import ./recipe { Way }
-import ./reunion/games { first_game }
 import ./story
 import ./turn { Writing }
 
@@ -74,8 +74,8 @@ test "the child who watched can follow her memory, and the one who didn't can't"
 }
 
 test "a memory is backed by the margin only if the note is about that very step" {
-  var game = sample_game()[..7].list()
-  game[4].writing = :reason(:heat)
+  game =
+    game_with(up_to(:kristin, sample_game()), [move(:peter, [:raisins, :hot_oven], :reason(:heat))])
   expect open_with(game).is_visible("It's what Peter did. Nothing on the card says why.")
 }
 
@@ -143,8 +143,7 @@ test "changing the loaf after choosing what to write changes what's written" {
 }
 
 test "a cook who saw the oven used doesn't have to guess" {
-  var game = sample_game()[..3].list()
-  game[1].writing = :reason(:heat)
+  game = game_with(up_to(:einar, sample_game()), [move(:helga, [:moss, :low_oven], :reason(:heat))])
   expect open_with(game).texts(css(".settled")) == [
     "The card says to bury it, but the ground here is cold. So Carol uses a low oven, as Helga did.",
   ]
@@ -158,9 +157,10 @@ test "Hana buries her loaf if the card still says to" {
 }
 
 test "Hana has to improvise indoors once the hot ground has been covered" {
-  var game = sample_game()[..11].list()
-  game[7].writing = :change(:heat)
-  game[10].recipe = recipe_with([:banana, :raisins, :rice_cooker])
+  game = game_with(up_to(:theo, sample_game()), [
+    move(:joanne, [:raisins, :rice_cooker], :change(:heat)),
+    move(:theo, [:banana, :raisins], :change(:sweet)),
+  ])
   tab = open_with(game)
   expect tab.count(css(".settled")) == 0
   expect tab.texts(css(".option strong")) == ["The greenhouse pipes", "The lab's water bath"]
@@ -227,14 +227,11 @@ const jar = "Marmalade is mostly sugar, but Theo hasn't read the jar."
 
 // A game up to Theo's turn, in which Peter thinks of marmalade and Joanne keeps it.
 fn marmalade_game(peter_writes: Writing) -> List<Decision> {
-  var game = sample_game()[..10].list()
-  game[2].recipe = recipe_with([:carrot, :low_oven])
-  game[2].writing = :change(:heat)
-  game[4].recipe = recipe_with([:marmalade, :low_oven])
-  game[4].writing = peter_writes
-  game[7].recipe = recipe_with([:marmalade, :slow_cooker])
-  game[7].writing = :change(:heat)
-  game
+  game_with(up_to(:wren, sample_game()), [
+    move(:einar, [:carrot, :low_oven], :change(:heat)),
+    move(:peter, [:marmalade], peter_writes),
+    move(:joanne, [:marmalade, :slow_cooker], :change(:heat)),
+  ])
 }
 
 fn mentions_jar(tab: BrowserTab) -> Bool { tab.screen().contains("read the jar") }

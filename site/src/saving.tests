@@ -3,11 +3,11 @@
 import json
 import random
 import test_tabs { BrowserTab, css, open_tab, wait }
-import ./helpers { random_decision, random_game, sample_game }
+import ./games { first_game, game_with_unfair, move, play, sample_game, up_to }
+import ./helpers { random_decision, random_game }
 import ./playing {
   choose_last_options, click_each, finish_turn, heading, leave_opening, open_with, save_elsewhere,
 }
-import ./reunion/games { first_game }
 
 with test_tabs
 
@@ -54,8 +54,8 @@ test "finished turns outlast a reload, and a half-made one starts again" {
 }
 
 test "a saved turn that breaks the rules is played again, and the other branch is kept" {
-  var game = sample_game()[..4].list()
-  game[2].writing = :nothing  // Einar changed two things, so he has to write about one.
+  // Einar changed two things, so he has to write about one.
+  game = game_with_unfair(up_to(:carol, sample_game()), move(:einar, [:carrot, :steamer], :nothing))
   tab = open_with(game)
   expect heading(tab) == "Einar, Hull, 1949"
   click_each(tab, ["Saccharin", "A low oven", "Heat: the change", "Hand it down"])
@@ -271,8 +271,7 @@ test "the player is told when their turn is dropped because another tab overtook
   notice = "Another tab changed what Helga inherits, so that turn wasn't kept."
   tab = open_with(sample_game()[..4])
   click_each(tab, ["Helga, 1946", "A pan of steam", "Hand it down"])
-  var changed = sample_game()[..1].list()
-  changed[0].writing = :change(:flour)
+  changed = play([move(:sigga, [:moss], :change(:flour))])
   save_elsewhere(tab, each(changed, []))
   expect not tab.is_visible(notice)
   tab.click("Change it")

@@ -1,7 +1,7 @@
 // What becomes of the screen that's showing when another tab changes the game.
 import test_tabs { css, open_tab }
 import ./family { replay }
-import ./helpers { sample_game }
+import ./games { sample_game }
 import ./playing { choose_last_options, click_each, heading, open_with, save_elsewhere }
 
 with test_tabs

@@ -1,5 +1,6 @@
 import ../cooks { cousins }
-import ../helpers { guests_of, possible_turns, random_game, recipe_with, sample_game }
+import ../games { game_with, move, sample_game }
+import ../helpers { guests_of, possible_turns, random_game, recipe_with }
 import ../recipe { Part, Recipe }
 import ../tasting { taste }
 import ./scores { Feat }
@@ -222,8 +223,8 @@ test "a defense gives the grounds that the cousin really has" {
 }
 
 test "a cousin quotes no note for a habit whose reason was never written" {
-  var game = sample_game()
-  game[4].writing = :reason(:heat)  // Peter's note is about his oven, and not about the raisins.
+  // Peter's note is about his oven, and not about the raisins.
+  game = game_with(sample_game(), [move(:peter, [:raisins, :hot_oven], :reason(:heat))])
   theo = guests_of(game)[2]
   expect defense(grounds_for(theo, :extra), 0)
     == "It isn't on the card, but I watched it being made, and I trust my eyes."
@@ -286,13 +287,13 @@ test "cousins who agree on one of Guðrún's own steps are told that they're rig
 
 test "cousins whose cards say the same agree, even if two different cooks wrote it" {
   // Einar thinks of a low oven as Helga did, and writes it on the card that reaches Theo.
-  var game = sample_game()
-  game[2].recipe.heat = :low_oven
-  game[2].writing = :change(:heat)
-  game[4].recipe.heat = :low_oven
-  game[10].recipe.heat = :low_oven
-  game[11].recipe = recipe_with([:pipes])
-  game[11].writing = :change(:heat)
+  game = game_with(sample_game(), [
+    move(:einar, [:carrot, :low_oven], :change(:heat)),
+    move(:peter, [:carrot, :raisins], :reason(:extra)),
+    move(:joanne, [:carrot, :raisins, :rice_cooker], :reason(:heat)),
+    move(:theo, [:banana, :raisins], :change(:sweet)),
+    move(:hana, [:pipes], :change(:heat)),
+  ])
 
   guests = guests_of(game)
   exchange = argument(guests)[4]

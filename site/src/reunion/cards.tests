@@ -1,9 +1,9 @@
 import test_tabs { css }
 import ../family { Decision, replay }
-import ../helpers { random_game, sample_game }
+import ../games { first_game, game_with, move, sample_game }
+import ../helpers { random_game }
 import ../playing { click_each, open_with }
 import ../recipe { first_recipe }
-import ./games { first_game }
 
 with test_tabs
 
@@ -112,8 +112,8 @@ test "every line of every final card shows the author, hands and habit that the 
 }
 
 test "a habit isn't said to have never been written down while it's on the next card" {
-  var game = sample_game()
-  game[10].recipe.heat = :low_oven  // Theo thinks of it for himself, and writes about his bananas.
+  // Theo thinks of a low oven for himself, and writes about his bananas.
+  game = game_with(sample_game(), [move(:theo, [:banana, :raisins, :low_oven], :change(:sweet))])
   tab = open_with(game)
   expect tab.is_visible("Helga wrote this in Winnipeg, in 1946.")
   click_each(tab, ["Bake in the lowest oven, 110°C", "Theo's card"])

@@ -1,8 +1,8 @@
 import ../card { Step, first_card }
 import ../family { Decision, replay }
-import ../helpers { guests_of, random_game }
+import ../games { first_game, hot_ground_game, late_oven_game, two_ovens_game }
+import ../helpers { choosing, guests_of, random_game }
 import ../recipe { Part, Parts }
-import ./games { choosing, first_game, hot_ground_game, late_oven_game, two_ovens_game }
 import ./voices { voice_of }
 import ./vote { leaders }
 

@@ -1,11 +1,11 @@
 import test_tabs { BrowserTab, css }
-import ../helpers { guests_of, random_game }
+import ../games {
+  covered_note_game, first_game, hot_ground_game, lost_rye_game, steam_game, two_notes_game,
+  two_ovens_game,
+}
+import ../helpers { choosing, guests_of, random_game }
 import ../playing { click_each, open_with }
 import ../tasting { taste }
-import ./games {
-  choosing, covered_note_game, first_game, hot_ground_game, lost_rye_game, steam_game,
-  two_notes_game, two_ovens_game,
-}
 
 with test_tabs
 

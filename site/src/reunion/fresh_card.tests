@@ -1,13 +1,13 @@
 import test_tabs { BrowserTab, css, open_tab }
 import ../cooks { cousins }
 import ../family { Decision }
+import ../games {
+  first_game, game_with, hot_ground_game, late_oven_game, moss_game, move, three_ovens_game,
+  tied_heat_game, two_notes_game, two_ovens_game,
+}
 import ../helpers { guests_of, random_game }
 import ../playing { click_each, open_with, save_elsewhere }
 import ../recipe { first_recipe }
-import ./games {
-  first_game, hot_ground_game, late_oven_game, moss_game, three_ovens_game, two_notes_game,
-  two_ovens_game,
-}
 import ./vote { leaders }
 
 with test_tabs
@@ -131,8 +131,7 @@ test "with no workaround the flour is shown, and a tie from another tab takes th
 }
 
 test "a cousin who covered the line has no row, and one who gave up a habit has the line's" {
-  var game = hot_ground_game()
-  game[8].writing = :change(:heat)
+  game = game_with(hot_ground_game(), [move(:mateo, [:low_oven, :sourdough], :change(:heat))])
   tab = open_with(game)
   expect tab.texts(css("#pooling-heat .standing"))
     == ["Mateo and Hana covered this line, and so say nothing. No note vouches for a rice cooker."]
@@ -233,12 +232,10 @@ test "until a line is pressed, the panel moves with the oldest workaround" {
 }
 
 test "a pressed part outlasts a tie from another tab, but not a visit to a kitchen" {
-  var tied = hot_ground_game()
-  tied[11].writing = :reason(:heat)
   tab = open_with(hot_ground_game())
   tab.click("Twelve hours")
   press(tab, "A spoon of soda")
-  save_elsewhere(tab, tied)
+  save_elsewhere(tab, tied_heat_game())
   expect lines(tab).is_empty()
   tab.click("A rice cooker")
   expect panel(tab)[0] == "A spoon of soda"

@@ -1,10 +1,11 @@
 import ../card { Note }
 import ../family { Decision }
+import ../games {
+  first_game, game_with, late_oven_game, lost_rye_game, move, steam_game, three_heats_game,
+  two_ovens_game,
+}
 import ../helpers { guests_of, random_game }
 import ../recipe { Way }
-import ./games {
-  first_game, late_oven_game, lost_rye_game, steam_game, three_heats_game, two_ovens_game,
-}
 import ./vote { winner }
 
 // All that's told of a part, apart from what the cousins say themselves.
@@ -59,13 +60,12 @@ test "a tie names its ways, and only a workaround that's chosen gets an aside" {
 }
 
 test "several ways can lack a note, and several cousins can be silent" {
-  var game = three_heats_game()
-  expect told(game, :heat) == [
+  expect told(three_heats_game(), :heat) == [
     "Hana covered this line, and so says nothing. No note vouches for a pan of steam or a rice cooker.",
     "They go by the margin, and settle on hot ground.",
   ]
 
-  game[8].writing = :change(:heat)
+  game = game_with(three_heats_game(), [move(:mateo, [:low_oven, :sourdough], :change(:heat))])
   expect told(game, :heat) == [
     "Mateo and Hana covered this line, and so say nothing. "
       + "A pan of steam and a rice cooker are tied, with one voice each.",

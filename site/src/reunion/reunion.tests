@@ -1,6 +1,5 @@
 import test_tabs { css }
-import ../family { Decision }
-import ../helpers { recipe_with, sample_game }
+import ../games { move, play, sample_game }
 import ../playing { heading, open_with }
 
 with test_tabs
@@ -57,24 +56,21 @@ test "the cousins argue from their own cards and memories" {
 
 test "a complaint fits the tasting notes further down the page" {
   // Everyone writes a reason, so the cousins' loaves differ only by their own troubles.
-  tab = open_with([
-    Decision { cook: :sigga, recipe: recipe_with([:moss]), writing: :reason(:flour) },
-    Decision { cook: :helga, recipe: recipe_with([:steamer]), writing: :reason(:heat) },
-    Decision { cook: :einar, recipe: recipe_with([:carrot, :steamer]), writing: :reason(:heat) },
-    Decision { cook: :carol, recipe: recipe_with([:steamer, :all_day]), writing: :reason(:time) },
-    Decision { cook: :peter, recipe: recipe_with([:cocoa, :steamer]), writing: :reason(:heat) },
-    Decision { cook: :david, recipe: recipe_with([:steamer, :carton]), writing: :reason(:vessel) },
-    Decision { cook: :kristin, recipe: recipe_with([:steamer, :water]), writing: :reason(:heat) },
-    Decision { cook: :joanne, recipe: recipe_with([:rice_cooker]), writing: :reason(:heat) },
-    Decision {
-      cook: :mateo,
-      recipe: recipe_with([:unleavened, :low_oven]),
-      writing: :reason(:heat),
-    },
-    Decision { cook: :wren, recipe: recipe_with([:buckwheat, :steamer]), writing: :reason(:flour) },
-    Decision { cook: :theo, recipe: recipe_with([:dates, :low_oven]), writing: :reason(:sweet) },
-    Decision { cook: :hana, recipe: recipe_with([]), writing: :nothing },
+  game = play([
+    move(:sigga, [:moss], :reason(:flour)),
+    move(:helga, [:steamer], :reason(:heat)),
+    move(:einar, [:carrot, :steamer], :reason(:heat)),
+    move(:carol, [:steamer, :all_day], :reason(:time)),
+    move(:peter, [:cocoa, :steamer], :reason(:heat)),
+    move(:david, [:steamer, :carton], :reason(:vessel)),
+    move(:kristin, [:steamer, :water], :reason(:heat)),
+    move(:joanne, [:rice_cooker], :reason(:heat)),
+    move(:mateo, [:unleavened, :low_oven], :reason(:heat)),
+    move(:wren, [:buckwheat, :steamer], :reason(:flour)),
+    move(:theo, [:dates, :low_oven], :reason(:sweet)),
+    move(:hana, [], :nothing),
   ])
+  tab = open_with(game)
   expect tab.texts(css(".comparison td"))[5..8]
     == ["Rise", "Flat as a brick, up 0%", "Low and dense, up 33%"]
   expect tab.texts(css(".talk .remark strong"))[0] == "Mateo"

@@ -1,7 +1,7 @@
 import random
 import test_tabs { BrowserTab, css, wait }
+import ../games { first_game }
 import ../playing { open_with }
-import ./games { first_game }
 
 with test_tabs
 

@@ -1,10 +1,12 @@
 import test_tabs { BrowserTab, css, open_tab }
 import ../family { Decision }
-import ../helpers { guests_of, random_game, recipe_with, sample_game }
+import ../games {
+  first_game, hot_ground_game, moss_game, sample_game, steam_game, three_ovens_game, tied_heat_game,
+}
+import ../helpers { guests_of, random_game, recipe_with }
 import ../playing { click_each, open_with, save_elsewhere }
 import ../recipe { Way, parts_from }
 import ../tasting { taste }
-import ./games { first_game, hot_ground_game, moss_game, steam_game, three_ovens_game }
 import ./vote { fifth_recipe }
 
 test "the first loaf is shown after a verdict, with how near each cousin came" with test_tabs {
@@ -190,17 +192,15 @@ test "a new tie from another tab takes the loaf and its verdict, but no other ch
 
 test "a verdict for a cousin outlasts the fifth loaf, and a choice only counts in a tie"
     with test_tabs {
-  var tied = hot_ground_game()
-  tied[11].writing = :reason(:heat)
   tab = open_with(hot_ground_game())
   click_each(tab, ["Twelve hours", "Hana's"])
-  save_elsewhere(tab, tied)
+  save_elsewhere(tab, tied_heat_game())
   expect tab.is_checked("Hana's") and tab.count(css(".tally")) == 4
 
   tab.click("A rice cooker")
   expect tab.texts(css(".tally")).last() == "7 of her 8 steps"
   save_elsewhere(tab, hot_ground_game())
   expect tab.texts(css(".tally")).last() == "8 of her 8 steps"
-  save_elsewhere(tab, tied)
+  save_elsewhere(tab, tied_heat_game())
   expect tab.is_checked("A rice cooker")
 }

@@ -1,7 +1,7 @@
 import ../family { Decision, Family, replay }
 import ../cooks { cousins }
+import ../games { covered_note_game, first_game, hot_ground_game, lost_rye_game, steam_game }
 import ../helpers { guests_of, random_game }
-import ./games { covered_note_game, first_game, hot_ground_game, lost_rye_game, steam_game }
 
 fn spoken_for(game: [Decision], part: Part) -> List<Way?> {
   guests_of(game).map(guest => voice_of(guest, part)?.step.way)

@@ -1,10 +1,10 @@
 import ../cooks { Cook, cousins }
 import ../family { Decision, Family, replay }
-import ../helpers { guests_of, random_game, recipe_with }
-import ./games {
-  choosing, covered_note_game, first_game, hot_ground_game, lost_rye_game, steam_game,
+import ../games {
+  covered_note_game, first_game, game_with, hot_ground_game, lost_rye_game, move, steam_game,
   two_ovens_game,
 }
+import ../helpers { choosing, guests_of, random_game, recipe_with }
 
 // Each way that's spoken for, with how many voices and notes it has.
 fn tally(game: [Decision], part: Part) -> List<(Way, Int, Int)> {
@@ -51,8 +51,7 @@ test "the cousins can put the first loaf back together, but not a way that they'
 }
 
 test "two notes count for no more than one" {
-  var game = lost_rye_game()
-  game[11].writing = :reason(:heat)
+  game = game_with(lost_rye_game(), [move(:hana, [:water_bath], :reason(:heat))])
   expect tally(game, :heat) == [(:ground, 2, 2), (:rice_cooker, 2, 1)]
   expect leaders(guests_of(game), :heat).map(side => side.way) == [:ground, :rice_cooker]
 }
