@@ -1,6 +1,6 @@
 import test_tabs { css, open_tab, wait }
 import ./cooks { Cook }
-import ./games { sample_game }
+import ./games { sample_game, up_to }
 import ./playing { choose_last_options, heading, leave_opening, open_with }
 
 with test_tabs
@@ -61,5 +61,5 @@ test "the opening, a kitchen and the reunion all fit a phone" {
 
 test "clicking about at random breaks nothing" {
   set_time_limit(120s)
-  open_with(sample_game()[..each(0, 5, 12)]).run_random_steps(60)
+  open_with(up_to(each(:gudrun, :peter, :hana), sample_game())).run_random_steps(60)
 }

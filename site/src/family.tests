@@ -1,4 +1,4 @@
-import ./games { game_with_unfair, move, sample_game }
+import ./games { decision_of, game_with_unfair, move, sample_game }
 import ./helpers { random_game }
 
 test "the cousins end up with four different cards" {
@@ -27,11 +27,11 @@ test "whatever is chosen, every cook gets a turn, and all but Hana have to chang
 }
 
 test "nobody bakes before their parent, or twice" {
-  game = sample_game()
+  (sigga, helga) = (decision_of(:sigga, sample_game()), decision_of(:helga, sample_game()))
   var family = Family()
-  expect family.add(game[1]) fails :out_of_turn
-  family.add(game[0])
-  expect family.add(game[0]) fails :out_of_turn
+  expect family.add(helga) fails :out_of_turn
+  family.add(sigga)
+  expect family.add(sigga) fails :out_of_turn
   expect family.next_cook() == :helga
 }
 

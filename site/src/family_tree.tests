@@ -1,11 +1,11 @@
 import test_tabs { css, open_tab }
-import ./games { sample_game }
+import ./games { sample_game, up_to }
 import ./playing { click_each, heading, leave_opening, open_with }
 
 with test_tabs
 
 test "a cook can be visited once their parent has baked" {
-  tab = open_with(sample_game()[..2])
+  tab = open_with(up_to(:helga, sample_game()))
   expect tab.texts(css(".relative:enabled")) == ["Guðrún", "Sigga", "Helga", "Einar", "Carol"]
   expect tab.texts(css(".relative[aria-current]")) == ["Einar"]
   expect tab.count(css(".tiny-slice")) == 3 and tab.is_disabled("The reunion, 2026")
@@ -26,7 +26,7 @@ test "the reunion can be left for a kitchen, and come back to" {
 }
 
 test "the slice beside a cook has the color of their own loaf" {
-  tab = open_with(sample_game()[..1])
+  tab = open_with(up_to(:sigga, sample_game()))
 
   // Moss makes the darkness 74, and takes 22 from the saturation.
   expect tab.attribute(css("[aria-label='Sigga, 1918'] .tiny-slice path"), "fill")
@@ -44,7 +44,7 @@ test "looking back from Sigga's kitchen doesn't unbake the first loaf" {
 
 test "however far the story has got, a cook whose slice is in the tree shows their loaf at once" {
   set_time_limit(120s)
-  tab = open_with(sample_game()[..each(0, 1, 6, 12)])
+  tab = open_with(up_to(each(:gudrun, :sigga, :david, :hana), sample_game()))
   if tab.is_visible("Bury the pot") { leave_opening(tab) }
 
   // Guðrún comes last, since her screen has no tree.

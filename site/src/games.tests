@@ -59,6 +59,10 @@ pub fn up_to(cook: Cook, game: [Decision]) -> List<Decision> {
   game.filter(decision => decision.cook.year <= cook.year)
 }
 
+pub fn decision_of(cook: Cook, game: [Decision]) -> Decision {
+  game.first_where(decision => decision.cook == cook) else panic("{cook.called} hasn't baked")
+}
+
 // A game that has a bit of everything. Sigga's moss is never written down, and lasts by memory as
 // far as Kristin. Einar's carrots reach the card. Nobody on his side writes over the hot ground, so
 // Hana can bury her loaf.

@@ -32,7 +32,7 @@ test "a cook chooses a way, sees the loaf, writes on the card and hands it down"
 }
 
 test "the loaf waits for the last choice, and the card is the inherited one until it's written on" {
-  tab = open_with(first_game()[..1])
+  tab = open_with(up_to(:sigga, first_game()))
   (inherits, waiting) = ("The card Helga inherits", "Choose, and Helga's loaf will come out here.")
   expect tab.is_visible(inherits) and tab.is_visible(waiting)
 
@@ -63,7 +63,7 @@ test "a reason goes in the margin in place of the change, and the page says who 
 }
 
 test "the child who watched can follow her memory, and the one who didn't can't" {
-  tab = open_with(sample_game()[..1])
+  tab = open_with(up_to(:sigga, sample_game()))
   expect tab.texts(css(".seen")) == ["Flour: saw Iceland moss, which isn't on the card."]
   expect tab.is_visible("It's what Sigga did. The margin says: “No rye to be had, with the war.”")
   tab.click("A low oven")
@@ -129,7 +129,7 @@ test "each kitchen offers all of its cook's ways, and the change and the reason 
 }
 
 test "changing the loaf after choosing what to write changes what's written" {
-  tab = open_with(sample_game()[..2])
+  tab = open_with(up_to(:helga, sample_game()))
   click_each(tab, [
     "Saccharin",
     "A low oven",
@@ -150,7 +150,7 @@ test "a cook who saw the oven used doesn't have to guess" {
 }
 
 test "Hana buries her loaf if the card still says to" {
-  tab = open_with(sample_game()[..11])
+  tab = open_with(up_to(:theo, sample_game()))
   expect tab.attribute(css(".postcard"), "aria-label") == "A postcard of Hveragerði"
   expect tab.has_text(css(".settled"), "borrow a spade") and tab.count(css(".option")) == 0
   expect tab.is_visible("Pack it for the reunion")
@@ -173,7 +173,7 @@ fn bottom_of(tab: BrowserTab, target: Str) -> F64 {
 
 test "on a short screen the page keeps up with each choice, and the next turn begins at the top" {
   set_time_limit(120s)
-  tab = open_with(sample_game()[..2])
+  tab = open_with(up_to(:helga, sample_game()))
   tab.resize(1100, 620)
   click_each(tab, ["Saccharin", "A low oven"])
   expect becomes_true(5s, () => bottom_of(tab, css("#loaf")) <= 620.0)
@@ -184,7 +184,7 @@ test "on a short screen the page keeps up with each choice, and the next turn be
 }
 
 test "each question is the cook's own, and each note sits under its own line" {
-  tab = open_with(sample_game()[..7])
+  tab = open_with(up_to(:kristin, sample_game()))
   expect tab.texts(css("legend")) == [
     "Extras The card says one thing, but Joanne remembers another.",
     "Heat The flat has no oven, no stove and no ground. It has one socket.",
@@ -201,7 +201,7 @@ test "each question is the cook's own, and each note sits under its own line" {
 }
 
 test "a raw loaf is drawn with a wet middle, and a burnt one with a black crust" {
-  tab = open_with(sample_game()[..1])
+  tab = open_with(up_to(:sigga, sample_game()))
   click_each(tab, [
     "Rye meal", "A pan of steam", "Heat: the change", "Hand it down", "Carol, 1972", "Three hours",
   ])
@@ -215,7 +215,7 @@ test "a raw loaf is drawn with a wet middle, and a burnt one with a black crust"
 }
 
 test "a child isn't said to never know a way that their own kitchen then offers" {
-  tab = open_with(sample_game()[..3])
+  tab = open_with(up_to(:einar, sample_game()))
   tab.click("Einar, 1949")
   expect tab.texts(css(".legacy li"))[1]
     == "Peter won't see that part done, and won't learn “a pan of steam” from Einar."

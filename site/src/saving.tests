@@ -3,7 +3,7 @@
 import json
 import random
 import test_tabs { BrowserTab, css, open_tab, wait }
-import ./games { first_game, game_with_unfair, move, play, sample_game, up_to }
+import ./games { decision_of, first_game, game_with_unfair, move, play, sample_game, up_to }
 import ./helpers { random_decision, random_game }
 import ./playing {
   choose_last_options, click_each, finish_turn, heading, leave_opening, open_with, save_elsewhere,
@@ -42,12 +42,12 @@ const first_save =
     + `"writing":{"reason":"flour"}}]}`
 
 test "a turn is saved in the form that players' browsers already hold" {
-  expect json.decode<Saved>(first_save).decisions == sample_game()[..1]
-  expect json.encode(Saved { decisions: sample_game()[..1] }) == first_save
+  expect json.decode<Saved>(first_save).decisions == up_to(:sigga, sample_game())
+  expect json.encode(Saved { decisions: up_to(:sigga, sample_game()) }) == first_save
 }
 
 test "finished turns outlast a reload, and a half-made one starts again" {
-  tab = open_with(sample_game()[..1])
+  tab = open_with(up_to(:sigga, sample_game()))
   click_each(tab, ["Rye meal", "A low oven", "Heat: the change", "Hand it down", "Saccharin"])
   tab.reload()
   expect heading(tab) == "Einar, Hull, 1949" and not tab.is_checked("Saccharin")
@@ -84,7 +84,7 @@ test "a save that can't be read starts the story from the beginning" {
 }
 
 test "a save whose recipe has a way in the wrong part can't be read either" {
-  tab = open_with(sample_game()[..1])
+  tab = open_with(up_to(:sigga, sample_game()))
   saved = tab.stored(:local, "family") else panic("it was just saved")
   expect heading(tab) == "Helga, Winnipeg, 1946"
   tab.store(:local, "family", saved.replace(`"flour":"moss"`, `"flour":"sugar"`))
@@ -93,7 +93,7 @@ test "a save whose recipe has a way in the wrong part can't be read either" {
 }
 
 test "clearing the site's data takes a saved game back to the opening, with no notice" {
-  tab = open_with(first_game()[..5])
+  tab = open_with(up_to(:peter, first_game()))
   tab.store(:local, "family", none)
   expect tab.is_visible("Bury the pot") and has_no_notice(tab)
 }
@@ -101,7 +101,7 @@ test "clearing the site's data takes a saved game back to the opening, with no n
 // --- Asking before turns are lost ---
 
 test "looking at an old turn and leaving it as it was loses nothing" {
-  tab = open_with(sample_game()[..5])
+  tab = open_with(up_to(:peter, sample_game()))
   tab.click("Sigga, 1918")
   expect tab.is_checked("Iceland moss") and tab.is_checked("Flour: the reason")
   click_each(tab, ["White flour", "Iceland moss", "Hand it down"])
@@ -139,7 +139,7 @@ test "Escape puts the question away, and leaves both the half-made turn and the 
 }
 
 test "starting over asks first, and goes back to the unbaked loaf" {
-  tab = open_with(sample_game()[..3])
+  tab = open_with(up_to(:einar, sample_game()))
   click_each(tab, ["Start over", "Cancel"])
   expect heading(tab) == "Carol, Duluth, 1972"
   click_each(tab, ["Start over", "Forget them"])
@@ -177,7 +177,7 @@ test "whoever is changed, and whoever has baked since, the question names just t
   game = sample_game()
 
   // Opening the page takes longer than a case does, so one tab goes through all of a cook's.
-  tab = open_with(game[..Int(cook)])
+  tab = open_with(up_to(cook, game))
   for heirs in possible_heirs(cook) {
     save_elsewhere(
       tab,
@@ -203,7 +203,7 @@ test "whoever is changed, and whoever has baked since, the question names just t
 // --- Two tabs at once ---
 
 test "two tabs that each finish a turn on their own branch lose neither" {
-  tab = open_with(sample_game()[..1])
+  tab = open_with(up_to(:sigga, sample_game()))
   other = open_tab("/")
   click_each(tab, ["Helga, 1946", "Rye meal", "A low oven", "Heat: the change"])
   click_each(other, ["Einar, 1949", "Saccharin", "A pan of steam", "Heat: the reason"])
@@ -214,7 +214,7 @@ test "two tabs that each finish a turn on their own branch lose neither" {
 }
 
 test "a cook's own turn from another tab is replaced without a question" {
-  tab = open_with(first_game()[..8])
+  tab = open_with(up_to(:joanne, first_game()))
   other = open_tab("/")
   click_each(tab, ["Egg whites", "Leaven: the reason"])
   click_each(other, ["Sourdough", "Leaven: the change", "Pack it for the reunion"])
@@ -228,7 +228,7 @@ test "a cook's own turn from another tab is replaced without a question" {
 }
 
 test "a yes doesn't cover a turn that another tab takes while the question is up" {
-  tab = open_with(sample_game()[..4])
+  tab = open_with(up_to(:carol, sample_game()))
   click_each(tab, ["Helga, 1946", "A pan of steam", "Hand it down"])
   expect tab.is_visible("Carol will have to bake again.")
 
@@ -242,7 +242,7 @@ test "a yes doesn't cover a turn that another tab takes while the question is up
 }
 
 test "a tab that slept through the rest of the game asks before it takes any of that back" {
-  tab = open_with(sample_game()[..1])
+  tab = open_with(up_to(:sigga, sample_game()))
   save_elsewhere(tab, sample_game(), is_heard: false)
   click_each(tab, ["Rye meal", "A pan of steam", "Heat: the change", "Hand it down"])
   expect tab.is_visible("Carol, David, Kristin, Mateo and Wren will have to bake again.")
@@ -252,7 +252,7 @@ test "a tab that slept through the rest of the game asks before it takes any of 
 }
 
 test "a change that another tab overtakes while it's being confirmed takes nothing back" {
-  tab = open_with(sample_game()[..4])
+  tab = open_with(up_to(:carol, sample_game()))
   click_each(tab, ["Helga, 1946", "A pan of steam", "Hand it down"])
   expect tab.is_visible("Carol will have to bake again.")
 
@@ -269,7 +269,7 @@ test "a change that another tab overtakes while it's being confirmed takes nothi
 
 test "the player is told when their turn is dropped because another tab overtook it" {
   notice = "Another tab changed what Helga inherits, so that turn wasn't kept."
-  tab = open_with(sample_game()[..4])
+  tab = open_with(up_to(:carol, sample_game()))
   click_each(tab, ["Helga, 1946", "A pan of steam", "Hand it down"])
   changed = play([move(:sigga, [:moss], :change(:flour))])
   save_elsewhere(tab, each(changed, []))
@@ -320,9 +320,9 @@ test "whatever another tab saves, and whenever, a turn is only lost if a questio
 
 // A tab in the first game, where Helga's turn couldn't be saved and the notice was dismissed.
 fn open_with_helga_unsaved() -> BrowserTab {
-  tab = open_with(first_game()[..1])
+  tab = open_with(up_to(:sigga, first_game()))
   tab.set_storage_full(true)
-  finish_turn(tab, first_game()[1])
+  finish_turn(tab, decision_of(:helga, first_game()))
   expect times_said(tab, not_saved) == 1
   dismiss(tab, not_saved)
   tab
@@ -330,13 +330,13 @@ fn open_with_helga_unsaved() -> BrowserTab {
 
 test "each turn that can't be saved brings the notice back, until a save works" {
   tab = open_with_helga_unsaved()
-  for decision in first_game()[2..4] {
-    finish_turn(tab, decision)
+  for cook in [Cook.einar, :carol] {
+    finish_turn(tab, decision_of(cook, first_game()))
     expect times_said(tab, not_saved) == 1
   }
 
   tab.set_storage_full(false)
-  finish_turn(tab, first_game()[4])
+  finish_turn(tab, decision_of(:peter, first_game()))
   expect times_said(tab, not_saved) == 0
   tab.reload()
   expect heading(tab) == "David, Tucson, 1995"
@@ -353,11 +353,14 @@ test "a tab goes on saving, and says nothing, after another tab saves the turn t
   tab.set_storage_full(false)
   other = open_tab("/")
   expect heading(other) == "Helga, Winnipeg, 1946"
-  finish_turn(other, first_game()[1])
+  finish_turn(other, decision_of(:helga, first_game()))
   other.close()
   expect times_said(tab, not_saved) == 0 and times_said(tab, not_kept) == 0
 
-  for decision in first_game()[2..] { finish_turn(tab, decision) }
+  for decision in first_game().filter(it => it.cook is not :sigga | :helga) {
+    finish_turn(tab, decision)
+  }
+
   tab.reload()
   expect heading(tab) == "The reunion"
 }
@@ -370,7 +373,7 @@ test "another tab's turn stands in place of an unsaved one, and the page says so
   other.close()
   expect times_said(tab, not_kept) == 1
 
-  finish_turn(tab, first_game()[2])
+  finish_turn(tab, decision_of(:einar, first_game()))
   expect tab.texts(css(".recipe-card .line"))[6] == "Steam it over simmering water"
   tab.reload()
   expect heading(tab) == "Carol, Duluth, 1972"
@@ -381,24 +384,24 @@ test "another tab's turn on the other branch stands, and the unsaved one can be 
   tab.set_storage_full(false)
   other = open_tab("/")
   other.click("Einar, 1949")
-  finish_turn(other, first_game()[2])
+  finish_turn(other, decision_of(:einar, first_game()))
   other.close()
   expect times_said(tab, not_kept) == 1
   expect cooks_with_loaves(tab) == ["Guðrún", "Sigga", "Einar"]
 
   tab.click("Helga, 1946")
-  finish_turn(tab, first_game()[1])
+  finish_turn(tab, decision_of(:helga, first_game()))
   tab.reload()
   expect heading(tab) == "Carol, Duluth, 1972"
-  expect saved_in(tab) == [first_game()[0], first_game()[2], first_game()[1]]
+  expect saved_in(tab) == [Cook.sigga, :einar, :helga].map(cook => decision_of(cook, first_game()))
 }
 
 test "a tab that slept through another's save takes it up with its next turn" {
   tab = open_with_helga_unsaved()
   tab.set_storage_full(false)
-  save_elsewhere(tab, sample_game()[..2], is_heard: false)
-  finish_turn(tab, first_game()[2])
-  expect saved_in(tab) == sample_game()[..2] + [first_game()[2]]
+  save_elsewhere(tab, up_to(:helga, sample_game()), is_heard: false)
+  finish_turn(tab, decision_of(:einar, first_game()))
+  expect saved_in(tab) == up_to(:helga, sample_game()) + [decision_of(:einar, first_game())]
 
   // The player may be a long time in the other tab.
   wait(10m)
@@ -410,8 +413,8 @@ test "an unsaved game outlasts a save that's cleared to make room, or that can't
   text: Text? = each(none, `{"decisions":[{"cook":"nobody"}]}`)
   tab.store(:local, "family", text, is_heard: each(true, false))
   tab.set_storage_full(false)
-  finish_turn(tab, first_game()[2])
-  expect saved_in(tab) == first_game()[..3] and times_said(tab, not_kept) == 0
+  finish_turn(tab, decision_of(:einar, first_game()))
+  expect saved_in(tab) == up_to(:einar, first_game()) and times_said(tab, not_kept) == 0
   expect tab.stored(:local, "family.unread") == text
 }
 
@@ -419,7 +422,7 @@ test "in a browser that has never saved, another tab's first save stands, even i
   tab = open_tab("/")
   tab.set_storage_full(true)
   leave_opening(tab)
-  finish_turn(tab, first_game()[0])
+  finish_turn(tab, decision_of(:sigga, first_game()))
   expect times_said(tab, not_saved) == 1
   save_elsewhere(tab, [])
   expect times_said(tab, not_saved) == 0 and times_said(tab, not_kept) == 1
@@ -428,7 +431,7 @@ test "in a browser that has never saved, another tab's first save stands, even i
 
 // A tab that was in David's kitchen, and has started over with no room to save that.
 fn open_with_unsaved_start_over() -> BrowserTab {
-  tab = open_with(first_game()[..5])
+  tab = open_with(up_to(:peter, first_game()))
   tab.set_storage_full(true)
   click_each(tab, ["Start over", "Forget them"])
   expect tab.is_visible("Bury the pot") and tab.is_visible(not_saved) and not has_no_notice(tab)
@@ -444,7 +447,7 @@ test "a reload undoes a start over that couldn't be saved" {
 test "another tab's save undoes a start over that couldn't be saved, with no notice" {
   tab = open_with_unsaved_start_over()
   tab.set_storage_full(false)
-  finish_turn(open_tab("/"), first_game()[5])
+  finish_turn(open_tab("/"), decision_of(:david, first_game()))
   expect heading(tab) == "The Way Grandmother Made It" and has_no_notice(tab)
   tab.click("Back to the family")
   expect heading(tab) == "Kristin, Seattle, 1998"
@@ -455,8 +458,8 @@ test "both notices stay on the screen, and neither covers the button that finish
   (width, height) = each((390, 740), (1280, 800))
   tab = open_with_helga_unsaved()
   tab.resize(width, height)
-  save_elsewhere(tab, sample_game()[..2])
-  finish_turn(tab, first_game()[2])
+  save_elsewhere(tab, up_to(:helga, sample_game()))
+  finish_turn(tab, decision_of(:einar, first_game()))
   click_each(tab, ["Rye meal", "Three hours", "Time: the change"])
   wait(2s)
   (button, boxes) = (tab.bounding_box("Hand it down"), tab.bounding_boxes(css(".notice")))
@@ -532,7 +535,7 @@ fn random_save(edit rng: random.Rng, expected: Expected) -> List<Decision> {
 test "whatever any tab does, and whenever there's room, a turn is saved or the page says it isn't" {
   set_time_limit(120s)
   var rng = random.new(each(0..10))
-  start = first_game()[..2].list()
+  start = up_to(:helga, first_game())
   var expected = Expected { shown: start, saved: start, known: start }
   tab = open_with(start)
   for _ in 0..30 {

@@ -1,11 +1,11 @@
 import test_tabs { css }
-import ../games { move, play, sample_game }
+import ../games { move, play, sample_game, up_to }
 import ../playing { heading, open_with }
 
 with test_tabs
 
 test "the last loaf leads to the reunion, where each cousin has their own" {
-  tab = open_with(sample_game()[..11])
+  tab = open_with(up_to(:theo, sample_game()))
   tab.click("Pack it for the reunion")
   expect heading(tab) == "The reunion"
   expect tab.texts(css(".spread strong")) == ["Mateo", "Wren", "Theo", "Hana"]
