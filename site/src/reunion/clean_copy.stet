@@ -4,11 +4,9 @@ import ../cooks { Cook }
 import ../family { Family, every_line_traces, every_step_has_its_cause, the_trace_is_true }
 import ../recipe { Part, Recipe, Way, parts_from }
 import ../turn { Turn }
+import ./habits { a_habit_never_wins, is_reunion }
 import ./voices { speaks_for, voice_of }
-import ./vote {
-  Side, TieBreaks, a_habit_never_wins, fifth_recipe, is_reunion, nothing_comes_from_nowhere,
-  side_for,
-}
+import ./vote { Side, TieBreaks, fifth_recipe, nothing_comes_from_nowhere, side_for }
 
 spec fn is_earliest(side: Side, step: Step) -> Bool {
   side.voices.any(voice => voice.step == step)

@@ -1,9 +1,12 @@
-// Why a habit never gets into the fifth loaf. These are only proofs, and never run.
+// Why a habit never gets into the fifth loaf. It all leads up to `a_habit_never_wins`, at the end.
+// These are only proofs, and never run.
 import ../card { Note, first_card, is_fair }
 import ../cooks { Cook, trouble_with }
 import ../family { Family, every_habit_traces }
 import ../recipe { Part, first_recipe }
+import ../turn { Turn }
 import ./voices { speaks_for, voice_of, vouches }
+import ./vote { TieBreaks, can_win, fifth_recipe, is_vouched, leads, voices_for }
 
 // A cook with no trouble in a part hands its line on, and bakes that or what they watched.
 proof fn untroubled(family: Family, cook: Cook, parent: Cook, part: Part) {
@@ -148,4 +151,46 @@ pub proof fn a_habit_is_outnumbered(family: Family, keeper: Cook, part: Part, co
   if cousin != keeper and turn.made.get(part).source == :memory {
     only_three_habits_arrive(family, cousin, part)
   }
+}
+
+// Whether these are the four cousins' turns in this family.
+pub spec fn is_reunion(family: Family, guests: [Turn]) -> Bool {
+  guests.size == 4
+    and family.turns.get(:mateo) == guests[0]
+    and family.turns.get(:wren) == guests[1]
+    and family.turns.get(:theo) == guests[2]
+    and family.turns.get(:hana) == guests[3]
+}
+
+// However the family has played, a habit never wins. So each voice for a step of the fifth loaf is
+// for a line on that cousin's own card.
+pub proof fn a_habit_never_wins(
+  family: Family,
+  guests: [Turn],
+  breaks: TieBreaks,
+  guest: Turn,
+  part: Part,
+) {
+  require is_reunion(family, guests) and guests.has(guest)
+  require fifth_recipe(guests, breaks) is some(loaf) and speaks_for(guest, loaf.get(part))
+
+  claim voice_of(guest, part)?.step == guest.card.lines.get(part)
+
+  loaf = fifth_recipe(guests, breaks) else return
+  if voice_of(guest, part)?.stance != :remembers { return }
+
+  spec (habit, first) = (loaf.get(part), first_recipe.get(part))
+
+  prove family.turns.get(guest.cook) == guest and guest.cook.generation == 6
+  a_habit_is_outnumbered(family, guest.cook, part, :mateo)
+  a_habit_is_outnumbered(family, guest.cook, part, :wren)
+  a_habit_is_outnumbered(family, guest.cook, part, :theo)
+  a_habit_is_outnumbered(family, guest.cook, part, :hana)
+  prove habit != first and habit.part == part and first.part == part
+  prove leads(guests, habit)
+  prove not is_vouched(guests, habit)
+  prove voices_for(guests, first) == 3
+  prove every other in guests { not (speaks_for(other, first) and speaks_for(other, habit)) }
+  prove voices_for(guests, habit) <= 1
+  prove can_win(guests, first)
 }

@@ -5,6 +5,7 @@ import ../games {
   two_ovens_game,
 }
 import ../helpers { choosing, guests_of, random_game, recipe_with }
+import ../recipe { first_recipe }
 
 // Each way that's spoken for, with how many voices and notes it has.
 fn tally(game: [Decision], part: Part) -> List<(Way, Int, Int)> {
@@ -65,7 +66,7 @@ fn ends_in_note(family: Family, cook: Cook, part: Part) -> Bool {
   }
 }
 
-// The ticket's rules, followed slowly, for the ways that win or are tied.
+// README.md's rules for the fifth loaf, followed slowly, for the ways that win or are tied.
 fn plain_leaders(family: Family, part: Part) -> List<Way> {
   var spoken = List<Way>(), vouched = List<Way>()
   for cousin in cousins {
