@@ -108,12 +108,22 @@ pub fn contenders(guests: [Turn], part: Part) -> List<Side> {
 
   claim is_tally(guests, result)
 
-  has_notes = Way.all.any(way => way.part == part and not notes_for(guests, way).is_empty())
-  prove has_notes == any way: Way { way.part == part and is_vouched(guests, way) }
+  has_notes = has_vouching_note(guests, part)
   all = sides(guests, part)
   able = all.filter(side => not has_notes or not side.notes.is_empty())
   prove are_distinct(all) and are_distinct(able)
   able
+}
+
+// This asks the cards and not the sides, since a way only has a side if someone speaks for it. In a
+// real family someone always does (`who_speaks`), but the count's claims hold for any turns at all.
+fn has_vouching_note(guests: [Turn], part: Part) -> Bool {
+  claim result == any way: Way { way.part == part and is_vouched(guests, way) }
+
+  noted =
+    guests.first_where(guest => not vouching_notes(guest.card, part).is_empty()) else return false
+  prove vouches(noted.card, vouching_notes(noted.card, part)[0], noted.card.lines.get(part).way)
+  true
 }
 
 // The side that wins, or else those that are tied.
