@@ -65,6 +65,21 @@ pub fn Cook.comes_from(self, elder: Cook) -> Bool {
   parent.comes_from(elder)
 }
 
+// Apart from themselves, a cook comes from just those that their parent does.
+pub proof fn ancestry_runs_through_the_parent(cook: Cook, parent: Cook) {
+  require cook.parent == parent
+
+  claim every elder: Cook {
+    cook.comes_from(elder) == (elder == cook or parent.comes_from(elder))
+  }
+}
+
+pub proof fn no_ancestor_is_a_descendant(cook: Cook) {
+  claim every other: Cook {
+    if cook.comes_from(other) and other.comes_from(cook) { other == cook }
+  }
+}
+
 // A trouble rules out some ways of doing one part, and `ideas` is what's at hand instead.
 pub table Trouble | part: Part | rules_out: List<Way>                      | ideas: List<Way> {
   no_rye          | :flour     | [:rye]                                    | [:moss, :wheat, :potato]

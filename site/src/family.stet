@@ -1,11 +1,11 @@
 // The turns that have been taken so far, and how each one follows from its parent's.
 import json { Json }
 import ./card { Knowledge, Note, Step, first_card, is_fair }
-import ./cooks { Cook, trouble_with }
+import ./cooks { Cook, ancestry_runs_through_the_parent, no_ancestor_is_a_descendant, trouble_with }
 import ./recipe { Part, Recipe }
 import ./turn { Refusal, Turn, Writing, first_turn, is_allowed, take_turn }
 
-part history
+part family_proofs
 
 // What the player chose for one cook. These are all that's saved, and the rest is worked out again.
 pub data Decision is Json { cook: Cook, recipe: Recipe, writing: Writing }

@@ -1,6 +1,6 @@
 // What each cousin speaks for, when the four of them pool what they know.
 import ../card { Card, Note, Step }
-import ../cooks { Cook }
+import ../cooks { Cook, ancestry_runs_through_the_parent }
 import ../family { Family, every_line_traces, every_note_traces }
 import ../recipe { Part, Way }
 import ../turn { Turn }
@@ -48,9 +48,7 @@ pub proof fn a_note_vouches_until_covered(family: Family, cook: Cook, note: Note
     a_note_vouches_until_covered(family, parent, note, way)
 
     // Only this cook can have covered the line since it was on their parent's card.
-    prove every heir: Cook {
-      cook.comes_from(heir) == (heir == cook or parent.comes_from(heir))
-    }
+    ancestry_runs_through_the_parent(cook, parent)
   }
 }
 

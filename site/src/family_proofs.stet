@@ -20,16 +20,11 @@ pub proof fn every_line_traces(family: Family, cook: Cook, part: Part) {
 
   if cook.parent is some(parent) {
     every_line_traces(family, parent, part)
-    prove every heir: Cook {
-      cook.comes_from(heir) == (heir == cook or parent.comes_from(heir))
-    }
-
+    ancestry_runs_through_the_parent(cook, parent)
     prove line.by == cook or line == family.turns[parent].card.lines.get(part)
   }
 
-  prove every heir: Cook {
-    if cook.comes_from(heir) and heir.comes_from(cook) { heir == cook }
-  }
+  no_ancestor_is_a_descendant(cook)
 }
 
 // The hands that the page shows for a line are those that it really passed through: first its
@@ -131,15 +126,10 @@ pub proof fn every_habit_traces(family: Family, cook: Cook, part: Part) {
   if family.turns[cook].made.get(part).source == :memory and cook.parent is some(parent) {
     prove cook.watched.includes(part) and family.turns[parent].made.get(part).step == habit
     every_habit_traces(family, parent, part)
-    prove every heir: Cook {
-      cook.comes_from(heir) == (heir == cook or parent.comes_from(heir))
-    }
+    ancestry_runs_through_the_parent(cook, parent)
   } else {
     prove habit.by == cook
-    prove every heir: Cook {
-      if cook.comes_from(heir) and heir.comes_from(cook) { heir == cook }
-    }
-
+    no_ancestor_is_a_descendant(cook)
     prove every other, turn in family.turns { turn.card.lines.get(part) != habit } by {
       every_line_traces(family, other, part)
     }
