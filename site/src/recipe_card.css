@@ -11,7 +11,7 @@
   rotate: -0.7deg;
 }
 
-.clean {
+.fresh {
   background: #fffef8;
   box-shadow: 0 1px 2px #3b260f40, 0 8px 18px -8px #3b260f70;
   color: #1d3f8f;

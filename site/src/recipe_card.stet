@@ -3,19 +3,19 @@ import ./card { Card, Step }
 import ./recipe { Part }
 import ./story { margin_text }
 
-// If a line is `selected`, then all of them can be pressed. A clean copy is all in one hand.
-pub view RecipeCard(card: Card, is_clean: Bool = false, selected: Part? = none, on.select: Part) {
-  <div class="recipe-card" class.clean={is_clean}>
+// If a line is `selected`, then all of them can be pressed. The fresh card is all in one hand.
+pub view RecipeCard(card: Card, is_fresh: Bool = false, selected: Part? = none, on.select: Part) {
+  <div class="recipe-card" class.fresh={is_fresh}>
     <p class="title" lang="is">"Rúgbrauð"</p>
     <ol>
       for part in Part.all {
         step = card.lines.get(part)
         <li>
           if selected is none {
-            <Line step={step} is_clean={is_clean}/>
+            <Line step={step} is_fresh={is_fresh}/>
           } else {
             <button class="plain" aria-pressed={selected == part} on.click={on.select(part)}>
-              <Line step={step} is_clean={is_clean}/>
+              <Line step={step} is_fresh={is_fresh}/>
             </button>
           }
           for note in card.notes.filter(note => note.trouble.part == part) key note.by {
@@ -28,8 +28,8 @@ pub view RecipeCard(card: Card, is_clean: Bool = false, selected: Part? = none, 
 }
 
 // The key makes a new slip of a new step, so that it's seen being pasted on.
-view Line(step: Step, is_clean: Bool) {
-  if is_clean {
+view Line(step: Step, is_fresh: Bool) {
+  if is_fresh {
     <span class="line">{step.way.line}</span>
   } else {
     <span class="line hand-{step.by.generation}" key={step}>{step.way.line}</span>

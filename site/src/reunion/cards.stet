@@ -6,7 +6,7 @@ import ../family { Family }
 import ../recipe { Part }
 import ../story { cause, ending }
 import ../turn { Turn }
-import ./tracing { Chain, Tracing }
+import ./tracing { Row, Tracing }
 
 pub view Cards(family: Family) {
   var owner = Cook.mateo
@@ -27,17 +27,17 @@ pub view Cards(family: Family) {
   </tabs.Tabs>
   <tabs.Panel id="cards">
     <Tracing id="cousin-tracing" card={turn.card} pressed={edit @pressed}>
-      view history(part) { <Provenance family={family} turn={turn} part={part}/> }
+      view trace_of(part) { <Trace family={family} turn={turn} part={part}/> }
     </Tracing>
   </tabs.Panel>
 }
 
-view Provenance(family: Family, turn: Turn, part: Part) {
+view Trace(family: Family, turn: Turn, part: Part) {
   live line = turn.card.lines.get(part)
   live made = turn.made.get(part).step
 
   <h3>"{@line.by.called} wrote this in {@line.by.place}, in {@line.by.year}."</h3>
-  <Chain hands={family.trace(turn.cook, @line)} label="The hands that it passed through"/>
+  <Row hands={family.trace(turn.cook, @line)} label="The hands that it passed through"/>
   if @line.by == :gudrun {
     <p class="prose">
       "It's one of the first eight lines, and on this card nobody has covered it."

@@ -10,9 +10,9 @@ with test_tabs
 test "a changed line traces to its cook and year, and says how long it has outlived its reason" {
   tab = open_with(sample_game())
   tab.click("Hana's card")
-  expect tab.texts(css(".provenance h3")) == ["Einar wrote this in Hull, in 1949."]
-  expect tab.texts(css(".chain small")) == ["1949", "1976", "2001", "2025"]
-  expect tab.texts(css(".provenance .prose")) == [
+  expect tab.texts(css(".trace h3")) == ["Einar wrote this in Hull, in 1949."]
+  expect tab.texts(css(".trace-row small")) == ["1949", "1976", "2001", "2025"]
+  expect tab.texts(css(".trace .prose")) == [
     "It covers “A cup of brown sugar”. The card had no room to say that it was because sugar was rationed.",
     "Sugar came off the ration in 1953. The line has outlived its reason by 73 years.",
   ]
@@ -21,43 +21,43 @@ test "a changed line traces to its cook and year, and says how long it has outli
 test "a line that has been covered twice traces to the last cook who wrote it" {
   tab = open_with(sample_game())
   click_each(tab, ["Theo's card", "Two black bananas"])
-  expect tab.texts(css(".provenance h3")) == ["Theo wrote this in Lisbon, in 2024."]
-  expect tab.has_text(css(".provenance"), "It covers “Three carrots, grated”.")
-  expect tab.has_text(css(".provenance"), "by 1 year.")
+  expect tab.texts(css(".trace h3")) == ["Theo wrote this in Lisbon, in 2024."]
+  expect tab.has_text(css(".trace"), "It covers “Three carrots, grated”.")
+  expect tab.has_text(css(".trace"), "by 1 year.")
 }
 
 test "a line that its owner doesn't follow says what they do instead" {
   tab = open_with(sample_game())
   click_each(tab, ["Theo's card", "Salt, and nothing else"])
-  expect tab.texts(css(".provenance h3")) == ["Guðrún wrote this in Laugarvatn, in 1894."]
-  expect tab.count(css(".chain li")) == 6
+  expect tab.texts(css(".trace h3")) == ["Guðrún wrote this in Laugarvatn, in 1894."]
+  expect tab.count(css(".trace-row li")) == 6
   expect tab.texts(css(".unwritten")) == [
     "But that isn't what Theo does. “Salt, and two fistfuls of raisins” never reached this card. Peter began it in 1976, because a five-year-old wouldn't eat it.",
   ]
 
   // The same part stays selected, so that it can be compared from card to card.
   tab.click("Mateo's card")
-  expect tab.texts(css(".provenance .eyebrow")) == ["Salt, and nothing else"]
+  expect tab.texts(css(".trace .eyebrow")) == ["Salt, and nothing else"]
   expect tab.count(css(".unwritten")) == 0
 }
 
 test "the same part can trace to a late cook on one card, and to Guðrún on another" {
   tab = open_with(first_game())
   tab.click("Into a coffee can, foil on top")
-  expect tab.texts(css(".provenance h3")) == ["David wrote this in Tucson, in 1995."]
-  expect tab.texts(css(".chain li")) == ["David 1995", "Mateo 2020"]
-  expect tab.texts(css(".provenance .prose")).last()
+  expect tab.texts(css(".trace h3")) == ["David wrote this in Tucson, in 1995."]
+  expect tab.texts(css(".trace-row li")) == ["David 1995", "Mateo 2020"]
+  expect tab.texts(css(".trace .prose")).last()
     == "The pot turned up in the garage in 1996. The line has outlived its reason by 30 years."
 
   tab.click("Hana's card")
-  expect tab.count(css(".chain li")) == 6
-  expect tab.texts(css(".provenance .prose"))
+  expect tab.count(css(".trace-row li")) == 6
+  expect tab.texts(css(".trace .prose"))
     == ["It's one of the first eight lines, and on this card nobody has covered it."]
 }
 
 test "a reason that hasn't ended isn't said to have" {
   tab = open_with(sample_game())
-  expect tab.texts(css(".provenance h3")) == ["Helga wrote this in Winnipeg, in 1946."]
+  expect tab.texts(css(".trace h3")) == ["Helga wrote this in Winnipeg, in 1946."]
   expect tab.is_visible("That's still so.")
 }
 
@@ -87,13 +87,13 @@ test "every line of every final card shows the author, hands and habit that the 
       author = elders[written_at].cook
       (line, baked) = (elders[written_at].recipe.get(part), elders[0].recipe.get(part))
       tab.click(css("#final-cards button", text: line.line))
-      expect tab.texts(css("#final-cards .provenance h3"))
+      expect tab.texts(css("#final-cards .trace h3"))
         == ["{author.called} wrote this in {author.place}, in {author.year}."]
-      expect tab.texts(css("#final-cards .chain small"))
+      expect tab.texts(css("#final-cards .trace-row small"))
         == elders[..=written_at].reversed().map(it => "{it.cook.year}")
       if author != :gudrun {
         expect tab.has_text(
-          css("#final-cards .provenance"),
+          css("#final-cards .trace"),
           "because {cause(Step { way: line, by: author })}.",
         )
       }

@@ -6,10 +6,10 @@ import ../pictures/portrait { Portrait }
 import ../recipe { Part, parts_from }
 import ../turn { Turn }
 import ./cards { Cards }
-import ./clean_copy { clean_copy }
 import ./comparison { Comparison }
 import ./fifth_loaf { FifthLoaf }
-import ./fresh_card { FreshCard }
+import ./fresh_card { fresh_card }
+import ./fresh_card_view { FreshCard }
 import ./table_talk { TableTalk }
 import ./verdict { Judgment }
 import ./vote { TieBreaks, fifth_recipe }
@@ -55,7 +55,7 @@ pub view Reunion(family: Family) {
       </p>
       <FifthLoaf guests={@guests} breaks={edit @breaks}/>
     </section>
-    if clean_copy(@guests, @breaks) is some(card) {
+    if fresh_card(@guests, @breaks) is some(card) {
       <section id="fresh-card">
         <h2>"A card to take home"</h2>
         <p class="prose">

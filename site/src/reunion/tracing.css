@@ -6,12 +6,12 @@
   gap: 1.75rem;
 }
 
-.provenance { display: grid; gap: 0.6rem; }
-.provenance :global(h3) { font-size: 1.45rem; line-height: 1.2; }
+.trace { display: grid; gap: 0.6rem; }
+.trace :global(h3) { font-size: 1.45rem; line-height: 1.2; }
 
-.chain { display: flex; margin: 0.5rem 0; padding: 0; list-style: none; }
+.trace-row { display: flex; margin: 0.5rem 0; padding: 0; list-style: none; }
 
-.chain li {
+.trace-row li {
   position: relative;
   flex: 0 1 5.25rem;
   display: grid;
@@ -20,9 +20,9 @@
   font-size: 0.85rem;
 }
 
-.chain li:first-child { --portrait-ring: var(--rust); font-weight: 700; color: var(--rust); }
+.trace-row li:first-child { --portrait-ring: var(--rust); font-weight: 700; color: var(--rust); }
 
-.chain li + li::before {
+.trace-row li + li::before {
   content: "";
   position: absolute;
   top: 1.5rem;
@@ -33,12 +33,12 @@
 
 @media (max-width: 47.5em) {
   .tracing { grid-template-columns: minmax(0, 1fr); }
-  .chain { --portrait-size: 2.6rem; }
+  .trace-row { --portrait-size: 2.6rem; }
 }
 
 /* Six generations have to fit across a phone. */
 @media (max-width: 26.25em) {
-  .chain { --portrait-size: 2.1rem; }
-  .chain li, .chain small { font-size: 0.75rem; }
-  .chain li + li::before { top: 1rem; right: calc(50% + 1.2rem); width: calc(100% - 2.4rem); }
+  .trace-row { --portrait-size: 2.1rem; }
+  .trace-row li, .trace-row small { font-size: 0.75rem; }
+  .trace-row li + li::before { top: 1rem; right: calc(50% + 1.2rem); width: calc(100% - 2.4rem); }
 }

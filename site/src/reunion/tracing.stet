@@ -7,13 +7,13 @@ import ../recipe_card { RecipeCard }
 import ../turn { Turn }
 import ./scrolling { Span, scroll_distance }
 
-// `history` has one <h3>, which is the sentence that says who wrote the line.
+// `trace_of` draws one <h3>, which is the sentence that says who wrote the line.
 pub view Tracing(
   id: HtmlName,
   card: Card,
   edit pressed: Part?,
-  history: view(Part),
-  is_clean: Bool = false,
+  trace_of: view(Part),
+  is_fresh: Bool = false,
 ) {
   var least_height = 0.0
 
@@ -37,10 +37,10 @@ pub view Tracing(
   part = @pressed else card.oldest_change() else :flour
 
   <div class="tracing" id={id} style.min-height="{@least_height}px">
-    <RecipeCard card={card} is_clean={is_clean} selected={part} on.select={press(value)}/>
-    <div class="panel provenance" aria-live="polite">
+    <RecipeCard card={card} is_fresh={is_fresh} selected={part} on.select={press(value)}/>
+    <div class="panel trace" aria-live="polite">
       <p class="eyebrow">{card.lines.get(part).way.line}</p>
-      history(part)
+      trace_of(part)
     </div>
   </div>
 }
@@ -54,9 +54,9 @@ fn span_of(selector: Str) -> Span {
   Span { top: box.y.floor().to_int_clamped(), bottom: (box.y + box.height).ceil().to_int_clamped() }
 }
 
-// A row of faces, names and years.
-pub view Chain(hands: [Turn], label: Str) {
-  <ol class="chain" aria-label={label}>
+// One row of a trace, as faces, names and years.
+pub view Row(hands: [Turn], label: Str) {
+  <ol class="trace-row" aria-label={label}>
     for holder in hands key holder.cook {
       <li>
         <Portrait cook={holder.cook}/>{holder.cook.called}<small>"{holder.cook.year}"</small>

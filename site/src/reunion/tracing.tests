@@ -9,7 +9,7 @@ fn line_of(card: Str, number: Int) -> Text {
   css("{card} .recipe-card li:nth-child({number}) button")
 }
 
-fn sentence_of(card: Str) -> Text { css("{card} .provenance h3") }
+fn sentence_of(card: Str) -> Text { css("{card} .trace h3") }
 
 fn scrolled(tab: BrowserTab) -> F64 { -tab.bounding_box(css("#top")).y }
 
