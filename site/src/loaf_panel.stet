@@ -11,7 +11,7 @@ pub view LoafPanel(recipe: Recipe) {
     <dl class="tasting">
       <dt class="eyebrow">"Color"</dt><dd>{@tasting.color}</dd>
       <dt class="eyebrow">"Rise"</dt><dd>{@tasting.rise}</dd>
-      <dt class="eyebrow">"Crumb"</dt><dd>{@tasting.texture}</dd>
+      <dt class="eyebrow">"Crumb"</dt><dd>{@tasting.crumb}</dd>
       <dt class="eyebrow">"Taste"</dt><dd>{@tasting.taste}</dd>
     </dl>
   </div>

@@ -3,14 +3,14 @@ import ./loaf { Loaf, bake }
 import ./recipe { Part, Recipe, Way }
 import ./words { capitalized, listed }
 
-pub data Tasting { color: Text, rise: Text, texture: Text, taste: Text }
+pub data Tasting { color: Text, rise: Text, crumb: Text, taste: Text }
 
 pub fn taste(recipe: Recipe) -> Tasting {
   loaf = bake(recipe)
   Tasting {
     color: color(loaf),
     rise: "{height(loaf.rise).words}, up {loaf.rise}%",
-    texture: texture(loaf),
+    crumb: crumb_and_crust(loaf),
     taste: "{capitalized(listed(balance(loaf)))}, with {listed(flavors(recipe, loaf))}",
   }
 }
@@ -19,7 +19,7 @@ pub fn taste(recipe: Recipe) -> Tasting {
 pub type Scale = color | rise | crumb | sweetness
 
 // How far up a scale the words for a loaf are. Burnt is beyond any color, and raw beyond any crumb.
-pub fn Scale.step(self, loaf: Loaf) -> Int {
+pub fn Scale.grade(self, loaf: Loaf) -> Int {
   match self {
     :color => Int(depth(loaf))
     :rise => Int(height(loaf.rise))
@@ -51,16 +51,16 @@ pub spec fn Scale.words(self, loaf: Loaf) -> Text {
 // A loaf that's darker, taller, wetter or sweeter is never put lower on that scale.
 pub proof fn the_words_keep_order(less: Loaf, more: Loaf) {
   claim if less.darkness <= more.darkness and not less.is_burnt {
-    Scale.color.step(less) <= Scale.color.step(more)
+    Scale.color.grade(less) <= Scale.color.grade(more)
   }
 
-  claim if less.rise <= more.rise { Scale.rise.step(less) <= Scale.rise.step(more) }
+  claim if less.rise <= more.rise { Scale.rise.grade(less) <= Scale.rise.grade(more) }
   claim if less.moisture <= more.moisture and not less.is_raw {
-    Scale.crumb.step(less) <= Scale.crumb.step(more)
+    Scale.crumb.grade(less) <= Scale.crumb.grade(more)
   }
 
   claim if less.sweetness <= more.sweetness {
-    Scale.sweetness.step(less) <= Scale.sweetness.step(more)
+    Scale.sweetness.grade(less) <= Scale.sweetness.grade(more)
   }
 }
 
@@ -112,7 +112,7 @@ table height(rise: Int) -> Height {
   else    => :tall
 }
 
-fn texture(loaf: Loaf) -> Text {
+fn crumb_and_crust(loaf: Loaf) -> Text {
   if loaf.is_raw { crumb(loaf).words } else { "{crumb(loaf).words}, with {crust(loaf.crust)}" }
 }
 

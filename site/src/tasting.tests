@@ -7,7 +7,7 @@ test "the first loaf" {
   expect taste_with([]) == Tasting {
     color: "Chestnut brown",
     rise: "Well risen, up 60%",
-    texture: "Moist, with no crust",
+    crumb: "Moist, with no crust",
     taste: "Sweet and tangy, with rye, a breath of sulfur and toffee",
   }
 }
@@ -16,7 +16,7 @@ test "a loaf where everything went wrong" {
   expect taste_with([:cornmeal, :saccharin, :water, :steamer, :three_hours]) == Tasting {
     color: "Straw yellow",
     rise: "Flat as a brick, up 2%",
-    texture: "Raw and gummy in the middle",
+    crumb: "Raw and gummy in the middle",
     taste: "Sweet and soapy, with corn and a tinny aftertaste",
   }
 }
@@ -25,7 +25,7 @@ test "a burnt loaf tastes of charcoal, and no longer of toffee" {
   expect taste_with([:hot_oven, :all_day]) == Tasting {
     color: "Charred black",
     rise: "Well risen, up 60%",
-    texture: "Dry as a rusk, with a crust like bark",
+    crumb: "Dry as a rusk, with a crust like bark",
     taste: "Sweet and tangy, with rye and charcoal",
   }
 }
@@ -87,9 +87,9 @@ test "the heights run from flat to tall" {
 }
 
 test "the crumb runs from dry to sticky, and the crust from none to bark" {
-  expect bands(0, 100, moisture => texture(Loaf { ..plain, moisture }).cut(',').0)
+  expect bands(0, 100, moisture => crumb_and_crust(Loaf { ..plain, moisture }).cut(',').0)
     == ["0 Dry as a rusk", "25 Crumbly", "50 Firm", "65 Moist", "85 Sticky as pudding"]
-  expect bands(0, 100, crust => texture(Loaf { ..plain, crust })) == [
+  expect bands(0, 100, crust => crumb_and_crust(Loaf { ..plain, crust })) == [
     "0 Moist, with no crust",
     "10 Moist, with a thin crust",
     "30 Moist, with a thick crust",

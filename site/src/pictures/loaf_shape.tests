@@ -54,7 +54,7 @@ test "a loaf is drawn as much above its dough as it's said to be, and sunk only 
   (shape, words) = (shape_of(recipe, bake(recipe)), taste(recipe))
   risen = (shape.height / shape.dough() - 1.0) * 100.0
   expect words.rise.ends_with(", up {risen.to_fixed(0)}%")
-  expect (shape.dome < 0.0) == words.texture.starts_with("Raw")
+  expect (shape.dome < 0.0) == words.crumb.starts_with("Raw")
 }
 
 test "each vessel gives its own shape, and only the open pan lets the top swell" {

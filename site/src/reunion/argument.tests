@@ -3,7 +3,7 @@ import ../games { game_with, move, sample_game }
 import ../helpers { guests_of, possible_turns, random_game, recipe_with }
 import ../recipe { Part, Recipe }
 import ../tasting { taste }
-import ./scores { Feat }
+import ./scores { Goal }
 
 test "whatever was chosen, everyone picks a quarrel, and two of them agree on something" (
   seed: u64,
@@ -73,11 +73,11 @@ fn tasted(recipe: Recipe) -> Tasted {
     loaf: bake(recipe),
     color: colors.find_where(names => names.has(words.color)) else panic("this color is new"),
     rise: rank(words.rise, ["Flat", "Low", "Well risen", "Tall"]),
-    crumb: rank(words.texture, ["Dry", "Crumbly", "Firm", "Moist", "Sticky", "Raw"]),
+    crumb: rank(words.crumb, ["Dry", "Crumbly", "Firm", "Moist", "Sticky", "Raw"]),
     sweetness: rank(words.taste, ["Savory", "Barely sweet", "Sweet", "Sweet as cake"]),
     is_dark: words.color is "Peat brown" | "Chestnut brown" | "Rust brown" | "Nearly black",
     is_fluffy: words.rise.starts_with("Well risen") or words.rise.starts_with("Tall"),
-    is_damp: words.texture.starts_with("Moist") or words.texture.starts_with("Sticky"),
+    is_damp: words.crumb.starts_with("Moist") or words.crumb.starts_with("Sticky"),
     is_sweet: words.taste.starts_with("Sweet"),
     is_soapy: words.taste.contains("soapy"),
   }
@@ -184,15 +184,15 @@ test "a loaf that's nearly black isn't too pale, even beside a charred one" {
 
 test "a firm loaf can be too dry" {
   (hana, theo) = (baking(:hana, []), baking(:theo, [:dates, :low_oven]))
-  expect taste(hana.recipe()).texture.starts_with("Moist")
-  expect taste(theo.recipe()).texture.starts_with("Firm")
+  expect taste(hana.recipe()).crumb.starts_with("Moist")
+  expect taste(theo.recipe()).crumb.starts_with("Firm")
   expect opening_words(hana, theo) == "Theo, yours is too dry"
 }
 
 test "a firm loaf isn't too damp, even beside a crumbly one" {
   (mateo, hana) = (baking(:mateo, [:egg_whites, :hot_oven]), baking(:hana, [:cocoa]))
-  expect taste(mateo.recipe()).texture.starts_with("Crumbly")
-  expect taste(hana.recipe()).texture.starts_with("Firm")
+  expect taste(mateo.recipe()).crumb.starts_with("Crumbly")
+  expect taste(hana.recipe()).crumb.starts_with("Firm")
   expect opening_words(mateo, hana) == "Hana, yours is damper than mine"
 }
 
@@ -302,5 +302,5 @@ test "cousins whose cards say the same agree, even if two different cooks wrote 
   expect exchange.aside
     == "She never did. Helga used a low oven in 1946, because the ground in Winnipeg is cold. "
       + "Einar used a low oven in 1949, because the ground in Hull is cold."
-  expect Feat.majority.is_done(guests, none)
+  expect Goal.majority.is_done(guests, none)
 }

@@ -24,7 +24,7 @@ fn rows(guests: [Turn]) -> List<Row> {
   tasted: List<Row> = [
     row("Color", guests, guest => taste(guest.recipe()).color),
     row("Rise", guests, guest => taste(guest.recipe()).rise),
-    row("Crumb", guests, guest => taste(guest.recipe()).texture),
+    row("Crumb", guests, guest => taste(guest.recipe()).crumb),
     row("Taste", guests, guest => taste(guest.recipe()).taste),
   ]
   tasted + Part.all.map(

@@ -11,9 +11,9 @@ pub fn complaint(mine: Loaf, theirs: Loaf) -> Complaint {
     :raw => theirs.is_raw and not mine.is_raw
     :burnt => theirs.is_burnt and not mine.is_burnt
     :soapy => theirs.is_soapy and not mine.is_soapy
-    :more(scale) => scale.step(theirs) > scale.step(mine) and has_more(scale, theirs, mine)
-    :less(scale) => scale.step(theirs) < scale.step(mine) and has_more(scale, mine, theirs)
-    :close => every scale: Scale { scale.step(theirs) == scale.step(mine) }
+    :more(scale) => scale.grade(theirs) > scale.grade(mine) and has_more(scale, theirs, mine)
+    :less(scale) => scale.grade(theirs) < scale.grade(mine) and has_more(scale, mine, theirs)
+    :close => every scale: Scale { scale.grade(theirs) == scale.grade(mine) }
   }
 
   // A loaf that's spoiled in a way that one's own isn't never gets off with less.
@@ -26,10 +26,10 @@ pub fn complaint(mine: Loaf, theirs: Loaf) -> Complaint {
   if theirs.is_burnt and not mine.is_burnt { return :burnt }
   if theirs.is_soapy and not mine.is_soapy { return :soapy }
 
-  shown = Scale.all.filter(scale => scale.step(theirs) != scale.step(mine))
+  shown = Scale.all.filter(scale => scale.grade(theirs) != scale.grade(mine))
   widest = shown.max_by(scale => (strength(scale, theirs) - strength(scale, mine)).abs())
     else return :close
-  if widest.step(theirs) > widest.step(mine) { :more(widest) } else { :less(widest) }
+  if widest.grade(theirs) > widest.grade(mine) { :more(widest) } else { :less(widest) }
 }
 
 // A point of sweetness is as noticeable as six of anything else.

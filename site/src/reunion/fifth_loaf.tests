@@ -128,7 +128,7 @@ test "in any game, the loaf waits for the last of its ties, and is then the one 
   }
 
   notes = taste(fifth_recipe(guests, choosing(chosen)) else panic("every tie was broken"))
-  expect tasting(tab) == [notes.color, notes.rise, notes.texture, notes.taste]
+  expect tasting(tab) == [notes.color, notes.rise, notes.crumb, notes.taste]
   expect tab.count(css(".pooling .outcome")) == 8
 }
 

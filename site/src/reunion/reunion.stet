@@ -11,7 +11,7 @@ import ./fifth_loaf { FifthLoaf }
 import ./fresh_card { fresh_card }
 import ./fresh_card_view { FreshCard }
 import ./table_talk { TableTalk }
-import ./verdict { Judgment }
+import ./verdict { VerdictSection }
 import ./vote { TieBreaks, fifth_recipe }
 
 pub view Reunion(family: Family) {
@@ -66,7 +66,7 @@ pub view Reunion(family: Family) {
     }
     <section>
       <h2>"The verdict"</h2>
-      <Judgment guests={@guests} fifth={fifth_recipe(@guests, @breaks)}/>
+      <VerdictSection guests={@guests} fifth={fifth_recipe(@guests, @breaks)}/>
     </section>
   </article>
 }

@@ -1,21 +1,17 @@
-// How the cousins' loaves measure up to the first, and what else the family has managed.
+// How the cousins' loaves measure up to the first, and which goals the family has done.
 import ../loaf { bake }
 import ../recipe { Part, Recipe, first_recipe }
 import ../turn { Turn }
 import ./disputes { alliance }
 
-pub fn is_as_first(recipe: Recipe, part: Part) -> Bool {
-  recipe.get(part) == first_recipe.get(part)
-}
-
 // How many of the eight parts are done as Guðrún did them.
 pub fn likeness(recipe: Recipe) -> Int {
   claim (result == 8) == (recipe == first_recipe)
 
-  Part.all.count(part => is_as_first(recipe, part))
+  Part.all.count(part => not recipe.get(part).is_workaround())
 }
 
-pub table Feat | goal: Str {
+pub table Goal | words: Str {
   homecoming   | "Bring Guðrún's loaf to the reunion, with nothing changed"
   hearsay      | "Bring a habit that was handed down, but never reached the card"
   majority     | "Have three cousins inherit the same workaround"
@@ -24,7 +20,7 @@ pub table Feat | goal: Str {
   restoration  | "Put Guðrún's loaf back together, when no cousin brought it"
 }
 
-pub fn Feat.is_done(self, guests: [Turn], fifth: Recipe?) -> Bool {
+pub fn Goal.is_done(self, guests: [Turn], fifth: Recipe?) -> Bool {
   match self {
     :homecoming => guests.any(guest => guest.recipe() == first_recipe)
     :hearsay => guests.any(guest => Part.all.any(part => guest.made.get(part).source == :memory))

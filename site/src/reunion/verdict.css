@@ -1,5 +1,5 @@
 .verdicts { grid-template-columns: repeat(auto-fit, minmax(8.5rem, 1fr)); }
-.reckoning, .feats { display: grid; gap: 0.75rem; }
+.reckoning, .goals { display: grid; gap: 0.75rem; }
 .response { font-size: 1.3rem; color: var(--rust); }
 h3 { font-size: 1.3rem; }
 
@@ -32,5 +32,5 @@ h3 { font-size: 1.3rem; }
 
 .pips .kept { border-color: #5d371b; background: #82502b; }
 
-.feats ul { margin: 0; }
+.goals ul { margin: 0; }
 .done { color: var(--faded); }

@@ -5,11 +5,11 @@ import ../option { Option }
 import ../recipe { Part, Recipe, first_recipe }
 import ../turn { Turn }
 import ../words { listed }
-import ./scores { Feat, is_as_first, likeness }
+import ./scores { Goal, likeness }
 
 type Verdict = one(Cook) | all | fifth
 
-pub view Judgment(guests: [Turn], fifth: Recipe?) {
+pub view VerdictSection(guests: [Turn], fifth: Recipe?) {
   var verdict: Verdict? = none
 
   // Another tab can open a new tie, and the loaf that comes of it has to be judged afresh.
@@ -50,7 +50,7 @@ pub view Judgment(guests: [Turn], fifth: Recipe?) {
   </fieldset>
   if @verdict is some(verdict) and not @is_void {
     <Reckoning guests={guests} fifth={fifth} verdict={verdict}/>
-    <Feats guests={guests} fifth={fifth}/>
+    <Goals guests={guests} fifth={fifth}/>
   }
 }
 
@@ -79,7 +79,7 @@ view Tally(name: Str, recipe: Recipe) {
   <li>
     <strong>{name}</strong>
     <span class="pips" aria-hidden="true">
-      for part in Part.all { <i class.kept={is_as_first(recipe, part)}></i> }
+      for part in Part.all { <i class.kept={not recipe.get(part).is_workaround()}></i> }
     </span>
     <span class="tally">"{likeness(recipe)} of her 8 steps"</span>
   </li>
@@ -110,17 +110,17 @@ fn response(guests: [Turn], fifth: Recipe?, verdict: Verdict) -> Text {
   }
 }
 
-view Feats(guests: [Turn], fifth: Recipe?) {
-  <div class="panel feats">
+view Goals(guests: [Turn], fifth: Recipe?) {
+  <div class="panel goals">
     <h3>"It could have gone another way"</h3>
     <p class="prose">
       "Press anyone in the family tree to choose again from there. You might try to:"
     </p>
     <ul>
-      for feat in Feat.all {
-        is_done = feat.is_done(guests, fifth)
+      for goal in Goal.all {
+        is_done = goal.is_done(guests, fifth)
         <li class.done={is_done}>
-          {feat.goal}
+          {goal.words}
           if is_done { " " <span class="badge success">"Done"</span> }
         </li>
       }

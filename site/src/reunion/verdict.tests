@@ -22,7 +22,7 @@ test "the first loaf is shown after a verdict, with how near each cousin came" w
   expect tab.has_text(css(".response"), "Nobody came nearer to the first loaf than Hana.")
   tab.click("All of them")
   expect tab.has_text(css(".response"), "Hana came nearest")
-  expect tab.texts(css(".feats .done")) == ["{Feat.hearsay.goal} Done"]
+  expect tab.texts(css(".goals .done")) == ["{Goal.hearsay.words} Done"]
 }
 
 test "going back to Einar can bring the first loaf home" with test_tabs {
@@ -39,7 +39,7 @@ test "going back to Einar can bring the first loaf home" with test_tabs {
   ])
   click_each(tab, ["Pack it for the reunion", "Hana's"])
   expect tab.has_text(css(".response"), "Hana's is the first loaf exactly.")
-  expect tab.texts(css(".feats .done")) == ["{Feat.homecoming.goal} Done"]
+  expect tab.texts(css(".goals .done")) == ["{Goal.homecoming.words} Done"]
 }
 
 test "a tie names everyone in it" {
@@ -53,19 +53,19 @@ fn nearest_fifth(guests: [Turn]) -> Recipe? {
   fifth_recipe(guests, parts_from(part => first_recipe.get(part)))
 }
 
-test "every feat can be done, and none is done by every family" {
+test "every goal can be done, and none is done by every family" {
   games = List.filled_by(400, seed => guests_of(random_game(u64(seed))))
-  for feat in Feat.all {
-    expect 0 < games.count(guests => feat.is_done(guests, nearest_fifth(guests))) < games.size
+  for goal in Goal.all {
+    expect 0 < games.count(guests => goal.is_done(guests, nearest_fifth(guests))) < games.size
   }
 }
 
 test "a disaster takes both a raw loaf and a burnt one" (seed: u64) {
   guests = guests_of(random_game(seed))
   tastings = guests.map(guest => taste(guest.recipe()))
-  expect Feat.disaster.is_done(guests, none)
+  expect Goal.disaster.is_done(guests, none)
     == (tastings.any(it => it.color == "Charred black")
-      and tastings.any(it => it.texture.starts_with("Raw")))
+      and tastings.any(it => it.crumb.starts_with("Raw")))
 }
 
 // Whether a cousin bakes this way, and had it from their card or their memory.
@@ -81,15 +81,15 @@ test "a majority takes three cousins who follow the same workaround" {
   workarounds = Way.all.filter(way => way != first_recipe.get(way.part))
   for seed in 0..500 {
     guests = guests_of(random_game(u64(seed)))
-    expect Feat.majority.is_done(guests, none)
+    expect Goal.majority.is_done(guests, none)
       == workarounds.any(way => guests.count(guest => follows(guest, way)) >= 3)
   }
 }
 
-fn is_marked_done(game: List<Decision>, goal: Str) -> Bool {
+fn is_marked_done(game: List<Decision>, words: Str) -> Bool {
   tab = open_with(game)
   tab.click("All of them")
-  tab.texts(css(".feats .done")).has("{goal} Done")
+  tab.texts(css(".goals .done")).has("{words} Done")
 }
 
 const five_lines = "Cover five of the eight lines on one card"
@@ -149,8 +149,8 @@ test "putting the first loaf back together is the sixth goal, and no other" with
   tab = open_with(hot_ground_game())
   click_each(tab, ["Twelve hours", "The fifth loaf"])
   expect tab.texts(css(".response")) == ["Between them, they had it all along."]
-  expect tab.texts(css(".feats .done")) == [
-    "{Feat.hearsay.goal} Done",
+  expect tab.texts(css(".goals .done")) == [
+    "{Goal.hearsay.words} Done",
     "Put Guðrún's loaf back together, when no cousin brought it Done",
   ]
 
@@ -159,15 +159,15 @@ test "putting the first loaf back together is the sixth goal, and no other" with
 
   click_each(tab, ["The fifth loaf", "Three hours"])
   expect tab.texts(css(".response")) == ["It isn't hers, but no cousin came nearer."]
-  expect tab.texts(css(".feats .done")) == ["{Feat.hearsay.goal} Done"]
-  expect tab.count(css(".feats li")) == 6
+  expect tab.texts(css(".goals .done")) == ["{Goal.hearsay.words} Done"]
+  expect tab.count(css(".goals li")) == 6
 }
 
 test "the sixth goal isn't done if a cousin brought the first loaf" {
   games = List.filled_by(400, seed => guests_of(random_game(u64(seed))))
-  brought = games.filter(guests => Feat.homecoming.is_done(guests, none))
+  brought = games.filter(guests => Goal.homecoming.is_done(guests, none))
   expect not brought.is_empty()
-  expect brought.all(guests => not Feat.restoration.is_done(guests, first_recipe))
+  expect brought.all(guests => not Goal.restoration.is_done(guests, first_recipe))
 }
 
 test "a new tie from another tab takes the loaf and its verdict, but no other choice"
