@@ -71,8 +71,8 @@ view TinySlice(recipe: Recipe) {
   <svg class="tiny-slice" viewBox="-100 -160 200 170" aria-hidden="true">
     <path
       d={shape_of(recipe, @loaf).outline()}
-      fill="hsl({@crumb.hue} {@crumb.saturation}% {@crumb.lightness}%)"
-      stroke="hsl({@crust.hue} {@crust.saturation}% {@crust.lightness}%)"
+      style.fill={@crumb.hsl()}
+      style.stroke={@crust.hsl()}
       stroke-width="12"
     />
   </svg>

@@ -2,7 +2,7 @@
 import ../loaf { bake }
 import ../recipe { Recipe }
 import ../tasting { taste }
-import ./loaf_shape { Shape, bits_in, crumb_color, crust_color, hole_size, shape_of }
+import ./loaf_shape { Shape, bits_in, crumb_color, crust_color, hole_size, raw_color, shape_of }
 
 pub view LoafPicture(recipe: Recipe) {
   live loaf = bake(recipe)
@@ -43,10 +43,7 @@ pub view LoafPicture(recipe: Recipe) {
         <g filter="url(#loaf-grain)">
           for i, cut in @shape.cuts() key i {
             <g transform="translate({cut.x} {cut.y})">
-              <path
-                d={cut.outline}
-                fill="hsl({@crust.hue} {@crust.saturation}% {@crust.lightness}%)"
-              />
+              <path d={cut.outline} style.fill={@crust.hsl()}/>
               <path d={cut.outline} fill="url(#loaf-shade)"/>
             </g>
           }
@@ -98,8 +95,8 @@ view CutFace(recipe: Recipe, shape: Shape) {
   <path
     class="crumb"
     d={shape.outline()}
-    fill="hsl({@crumb.hue} {@crumb.saturation}% {@crumb.lightness}%)"
-    stroke="hsl({@crust.hue} {@crust.saturation}% {@crust.lightness}%)"
+    style.fill={@crumb.hsl()}
+    style.stroke={@crust.hsl()}
     stroke-width={2 + @loaf.crust / 10}
     stroke-linejoin="round"
   />
@@ -114,7 +111,7 @@ view CutFace(recipe: Recipe, shape: Shape) {
       cy={-shape.height * 0.4}
       rx={shape.width() * 0.33}
       ry={shape.height * 0.2}
-      fill="hsl({@crumb.hue} {@crumb.saturation}% {@crumb.lightness * 2 / 3}%)"
+      style.fill={raw_color(@loaf).hsl()}
     />
   }
   for bits in bits_in(recipe) key bits.way {
@@ -143,11 +140,7 @@ view Slice(recipe: Recipe, shape: Shape) {
 
   <g class="slice" transform="translate(226 228) skewX(-24) scale(0.62 0.27)">
     <g filter="url(#loaf-grain)">
-      <path
-        d={shape.outline()}
-        transform="translate(4 20)"
-        fill="hsl({@crust.hue} {@crust.saturation}% {@crust.lightness}%)"
-      />
+      <path d={shape.outline()} transform="translate(4 20)" style.fill={@crust.hsl()}/>
       <CutFace recipe={recipe} shape={shape}/>
     </g>
     <g transform="translate(0 {-shape.height / 2.0})">

@@ -1,6 +1,7 @@
 // The measurements and colors of a drawn loaf. The middle of its cut face's foot is at (0, 0), and
 // up is negative, as it is in SVG.
 import random
+import styles { Style }
 import ../loaf { Loaf }
 import ../recipe { Recipe, Way }
 
@@ -102,6 +103,9 @@ pub fn bits_in(recipe: Recipe) -> List<Bits> {
 
 pub data Color { hue: Int, saturation: Int, lightness: Int }
 
+// This goes in `style.fill` or `style.stroke`, since SVG's own attributes don't take a Style.
+pub fn Color.hsl(self) -> Style { "hsl({@hue} {@saturation}% {@lightness}%)" }
+
 pub fn crumb_color(loaf: Loaf) -> Color {
   Color {
     hue: 39 - loaf.darkness / 5 + max(loaf.warmth, 0) / 6,
@@ -114,4 +118,10 @@ pub fn crust_color(loaf: Loaf) -> Color {
   if loaf.is_burnt { return Color { hue: 20, saturation: 14, lightness: 10 } }
   crumb = crumb_color(loaf)
   Color { ..crumb, hue: crumb.hue - 3, lightness: crumb.lightness * (82 - loaf.crust / 4) / 100 }
+}
+
+// The wet middle of a raw loaf.
+pub fn raw_color(loaf: Loaf) -> Color {
+  crumb = crumb_color(loaf)
+  Color { ..crumb, lightness: crumb.lightness * 2 / 3 }
 }
