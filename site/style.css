@@ -90,4 +90,4 @@ button.onward { height: auto; padding: 0.75rem 1.4rem; font-size: 1.05rem; white
 .comparison mark { padding: 0.1rem 0.3rem; margin-left: -0.3rem; background: #fbe0a8; }
 .comparison table { width: 100%; table-layout: fixed; }
 .comparison td { white-space: normal; font-size: 0.93rem; }
-.comparison .aspect { font-weight: 600; color: var(--faded); }
+.comparison .row-title { font-weight: 600; color: var(--faded); }

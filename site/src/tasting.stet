@@ -5,6 +5,23 @@ import ./words { capitalized, listed }
 
 pub data Tasting { color: Text, rise: Text, crumb: Text, taste: Text }
 
+// The four things that the tasting notes tell, in the order that they're shown.
+pub table Aspect | title: Str {
+  color          | "Color"
+  rise           | "Rise"
+  crumb          | "Crumb"
+  taste          | "Taste"
+}
+
+pub fn Tasting.words(self, aspect: Aspect) -> Str {
+  match aspect {
+    :color => @color
+    :rise => @rise
+    :crumb => @crumb
+    :taste => @taste
+  }
+}
+
 pub fn taste(recipe: Recipe) -> Tasting {
   loaf = bake(recipe)
   Tasting {
