@@ -32,6 +32,19 @@ test "the first loaf bakes overnight, and is drawn, described and written down" 
   expect is_painted(tab, css(".risen .crumb"), "fill", "hsl(26 50% 34%)")
 }
 
+test "the first turn goes as README.md shows it" {
+  tab = open_tab("/")
+  leave_opening(tab)
+  tab.click("Iceland moss")
+  expect tab.is_visible("Peat brown") and tab.is_visible("Low and dense, up 37%")
+  tab.click("Flour: the reason")
+  expect tab.texts(css(".recipe-card li:first-child span"))
+    == ["Six cups of rye meal", "No rye to be had, with the war."]
+  tab.click("Hand it down")
+  expect heading(tab) == "Helga, Winnipeg, 1946"
+  expect tab.texts(css(".option:has([name=part-flour]) strong")) == ["Rye meal", "Iceland moss"]
+}
+
 test "a family that only ever writes reasons gets to the reunion with Guðrún's eight lines" {
   tab = open_tab("/")
   leave_opening(tab)
