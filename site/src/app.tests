@@ -1,7 +1,7 @@
 import test_tabs { css, open_tab, wait }
 import ./cooks { Cook }
 import ./games { sample_game, up_to }
-import ./playing { choose_last_options, heading, is_painted, leave_opening, open_with }
+import ./playing { choose_last_options, heading, leave_opening, open_with }
 
 with test_tabs
 
@@ -29,7 +29,7 @@ test "the first loaf bakes overnight, and is drawn, described and written down" 
 
   // The pot's dough stands 56 high, and 60% more is 89.6.
   expect tab.attribute(css(".rise-mark path"), "d") == "M5 -56H0V-89.6H5"
-  expect is_painted(tab, css(".risen .crumb"), "fill", "hsl(26 50% 34%)")
+  expect tab.attribute(css(".risen .crumb"), "fill") == "hsl(26 50% 34%)"
 }
 
 test "the first turn goes as README.md shows it" {

@@ -3,6 +3,7 @@ import ./cooks { Cook, cousins, reunion_year }
 import ./game
 import ./loaf { bake }
 import ./pictures/loaf_shape { crumb_color, crust_color, shape_of }
+import ./pictures/painted { Painted }
 import ./pictures/portrait { Portrait }
 import ./recipe { Recipe }
 import ./saving
@@ -69,11 +70,8 @@ view TinySlice(recipe: Recipe) {
   live crust = crust_color(@loaf)
 
   <svg class="tiny-slice" viewBox="-100 -160 200 170" aria-hidden="true">
-    <path
-      d={shape_of(recipe, @loaf).outline()}
-      style.fill={@crumb.hsl()}
-      style.stroke={@crust.hsl()}
-      stroke-width="12"
-    />
+    <Painted fill={@crumb} stroke={@crust}>
+      <path d={shape_of(recipe, @loaf).outline()} stroke-width="12"/>
+    </Painted>
   </svg>
 }

@@ -1,6 +1,6 @@
 import test_tabs { css, open_tab }
 import ./games { sample_game, up_to }
-import ./playing { click_each, heading, is_painted, leave_opening, open_with }
+import ./playing { click_each, heading, leave_opening, open_with }
 
 with test_tabs
 
@@ -29,9 +29,7 @@ test "the slice beside a cook has the color of their own loaf" {
   tab = open_with(up_to(:sigga, sample_game()))
 
   // Moss makes the darkness 74, and takes 22 from the saturation.
-  slice = css("[aria-label='Sigga, 1918'] .tiny-slice path")
-  expect is_painted(tab, slice, "fill", "hsl(25 28% 29%)")
-  expect not is_painted(tab, slice, "fill", "hsl(25 28% 30%)")
+  expect tab.attribute(css("[aria-label='Sigga, 1918'] .tiny-slice g"), "fill") == "hsl(25 28% 29%)"
 }
 
 test "looking back from Sigga's kitchen doesn't unbake the first loaf" {

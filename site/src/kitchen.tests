@@ -3,7 +3,7 @@ import ./cooks { Cook }
 import ./family { Decision }
 import ./games { first_game, game_with, move, sample_game, up_to }
 import ./helpers { recipe_with }
-import ./playing { click_each, heading, is_painted, leave_opening, open_with }
+import ./playing { click_each, heading, leave_opening, open_with }
 import ./recipe { Way }
 import ./story
 import ./turn { Writing }
@@ -211,7 +211,7 @@ test "a raw loaf is drawn with a wet middle, and a burnt one with a black crust"
     "Helga, 1946", "A moderate oven", "Hand it down", "Carol, 1972", "A day and a night",
   ])
   expect tab.count(css(".risen .raw-middle")) == 0
-  expect is_painted(tab, css(".risen .crumb"), "stroke", "hsl(20 14% 10%)")
+  expect tab.attribute(css(".risen .crumb"), "stroke") == "hsl(20 14% 10%)"
 }
 
 test "a child isn't said to never know a way that their own kitchen then offers" {

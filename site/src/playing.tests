@@ -1,5 +1,4 @@
 // Steps that the page tests share.
-import colors
 import json
 import test_tabs { BrowserTab, css, open_blank_tab, wait }
 import ./family { Decision }
@@ -42,13 +41,6 @@ pub fn choose_last_options(tab: BrowserTab) {
 }
 
 pub fn heading(tab: BrowserTab) -> Text { tab.texts(css("main h1")).join(" ") }
-
-// Whether a shape's fill or stroke is this color. Chromium gives an hsl() back as an rgb().
-pub fn is_painted(tab: BrowserTab, shape: Str, property: Str, color: Str) -> Bool {
-  style = tab.attribute(shape, "style") else return false
-  (_, some(rest)) = style.cut_text("{property}:") else return false
-  colors.parse(rest.cut(';').0.trim()) == (colors.parse(color) else panic("that isn't a color"))
-}
 
 // Takes this turn in the kitchen that's showing, and says yes if that takes back any others.
 pub fn finish_turn(tab: BrowserTab, decision: Decision) {

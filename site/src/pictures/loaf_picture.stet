@@ -3,6 +3,7 @@ import ../loaf { bake }
 import ../recipe { Recipe }
 import ../tasting { taste }
 import ./loaf_shape { Shape, bits_in, crumb_color, crust_color, hole_size, raw_color, shape_of }
+import ./painted { Painted }
 
 pub view LoafPicture(recipe: Recipe) {
   live loaf = bake(recipe)
@@ -41,12 +42,14 @@ pub view LoafPicture(recipe: Recipe) {
       />
       <g class="risen" key={recipe} style.--from={@shape.dough() / @shape.height}>
         <g filter="url(#loaf-grain)">
-          for i, cut in @shape.cuts() key i {
-            <g transform="translate({cut.x} {cut.y})">
-              <path d={cut.outline} style.fill={@crust.hsl()}/>
-              <path d={cut.outline} fill="url(#loaf-shade)"/>
-            </g>
-          }
+          <Painted fill={@crust}>
+            for i, cut in @shape.cuts() key i {
+              <g transform="translate({cut.x} {cut.y})">
+                <path d={cut.outline}/>
+                <path d={cut.outline} fill="url(#loaf-shade)"/>
+              </g>
+            }
+          </Painted>
           <CutFace recipe={recipe} shape={@shape}/>
         </g>
       </g>
@@ -92,27 +95,18 @@ view CutFace(recipe: Recipe, shape: Shape) {
   live crumb = crumb_color(@loaf)
   live crust = crust_color(@loaf)
 
-  <path
-    class="crumb"
-    d={shape.outline()}
-    style.fill={@crumb.hsl()}
-    style.stroke={@crust.hsl()}
-    stroke-width={2 + @loaf.crust / 10}
-    stroke-linejoin="round"
-  />
+  <Painted class="crumb" fill={@crumb} stroke={@crust}>
+    <path d={shape.outline()} stroke-width={2 + @loaf.crust / 10} stroke-linejoin="round"/>
+  </Painted>
   <g fill="#1d0d02" opacity="0.34">
     for i, hole in shape.specks(90, hole_size(@loaf), 1) key i {
       <ellipse cx={hole.x} cy={hole.y} rx={hole.size * 1.25} ry={hole.size}/>
     }
   </g>
   if @loaf.is_raw {
-    <ellipse
-      class="raw-middle"
-      cy={-shape.height * 0.4}
-      rx={shape.width() * 0.33}
-      ry={shape.height * 0.2}
-      style.fill={raw_color(@loaf).hsl()}
-    />
+    <Painted class="raw-middle" fill={raw_color(@loaf)}>
+      <ellipse cy={-shape.height * 0.4} rx={shape.width() * 0.33} ry={shape.height * 0.2}/>
+    </Painted>
   }
   for bits in bits_in(recipe) key bits.way {
     <g class="bits" data-of={bits.way.name} fill={bits.color} opacity="0.9">
@@ -140,7 +134,7 @@ view Slice(recipe: Recipe, shape: Shape) {
 
   <g class="slice" transform="translate(226 228) skewX(-24) scale(0.62 0.27)">
     <g filter="url(#loaf-grain)">
-      <path d={shape.outline()} transform="translate(4 20)" style.fill={@crust.hsl()}/>
+      <Painted fill={@crust}><path d={shape.outline()} transform="translate(4 20)"/></Painted>
       <CutFace recipe={recipe} shape={shape}/>
     </g>
     <g transform="translate(0 {-shape.height / 2.0})">

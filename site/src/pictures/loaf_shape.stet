@@ -1,7 +1,6 @@
 // The measurements and colors of a drawn loaf. The middle of its cut face's foot is at (0, 0), and
 // up is negative, as it is in SVG.
 import random
-import styles { Style }
 import ../loaf { Loaf }
 import ../recipe { Recipe, Way }
 
@@ -102,9 +101,6 @@ pub fn bits_in(recipe: Recipe) -> List<Bits> {
 }
 
 pub data Color { hue: Int, saturation: Int, lightness: Int }
-
-// This goes in `style.fill` or `style.stroke`, since SVG's own attributes don't take a Style.
-pub fn Color.hsl(self) -> Style { "hsl({@hue} {@saturation}% {@lightness}%)" }
 
 pub fn crumb_color(loaf: Loaf) -> Color {
   Color {
